@@ -1,0 +1,38 @@
+// A recipe, as the old C module's tables give it.
+
+pub type Bits = Int where 1 <= it <= 64
+pub type Positive = u64 where it > 0
+pub type Operation = multiply | divide
+
+// The type of the C variable that a step stores its result in.
+pub table Width | bits: Bits {
+  uint8         | 8
+  uint16        | 16
+  uint32        | 32
+  uint64        | 64
+}
+
+pub data Step { operation: Operation, operand: Positive, width: Width }
+
+// At its fastest, a counter gains this many counts in this many seconds.
+pub data Rate { counts: Positive, seconds: Positive }
+
+pub data Recipe {
+  name: Text,
+  source: Text,
+  unit: Text,
+  counter_bits: Bits,
+  rate: Rate,
+  steps: List<Step>,
+}
+
+pub Step is Shown {
+  fn text(self) -> Text {
+    sign = match @operation {
+      :multiply => "*"
+      :divide => "/"
+    }
+
+    "{sign}{@operand} (u{@width.bits})"
+  }
+}
