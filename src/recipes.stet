@@ -36,3 +36,10 @@ pub Step is Shown {
     "{sign}{@operand} (u{@width.bits})"
   }
 }
+
+// The largest number that fits in so many bits.
+pub fn largest(bits: Bits) -> u64 {
+  claim result == (1 << bits) - 1
+
+  u64.max_value() >> (64 - bits)
+}

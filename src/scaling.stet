@@ -1,0 +1,88 @@
+// The new arithmetic: one multiword product and one division, rounded once.
+
+import big { Nat }
+import ./ratios { Ratio, divisors, multipliers }
+import ./recipes { Bits, Step, largest }
+
+pub type Rounding = down | up | half_down | half_up | half_even
+
+// An overflow holds the rounded result that didn't fit.
+pub type Answer = fits(u64) | overflow(Nat)
+
+pub spec fn Answer.value(self) -> Int {
+  match self {
+    :fits(value) => Int(value)
+    :overflow(value) => value.value()
+  }
+}
+
+// Whether `value` is the fraction, rounded in that way.
+pub spec fn is_rounded(value: Int, numerator: Int, denominator: Int, rounding: Rounding) -> Bool {
+  excess = value * denominator - numerator
+  match rounding {
+    :down => -denominator < excess <= 0
+    :up => 0 <= excess < denominator
+    :half_down => -denominator <= 2 * excess < denominator
+    :half_up => -denominator < 2 * excess <= denominator
+    :half_even => -denominator < 2 * excess < denominator
+      or (value % 2 == 0 and -denominator <= 2 * excess <= denominator)
+  }
+}
+
+// Multiplies a count by a ratio, for a result that has to fit in `bits` bits.
+pub fn scale(count: u64, ratio: Ratio, rounding: Rounding, bits: Bits) -> Answer {
+  claim is_rounded(
+    result.value(),
+    count * ratio.numerator.value(),
+    ratio.denominator.value(),
+    rounding,
+  )
+  claim (result is :fits(_)) == (result.value() < 1 << bits)
+
+  exact = rounded_product(count, ratio, rounding)
+  if exact.to_u64() is some(value) and value <= largest(bits) { return :fits(value) }
+  :overflow(exact)
+}
+
+pub fn rounded_product(count: u64, ratio: Ratio, rounding: Rounding) -> Nat {
+  claim is_rounded(
+    result.value(),
+    count * ratio.numerator.value(),
+    ratio.denominator.value(),
+    rounding,
+  )
+
+  division = Nat.from_u64(count).mul(ratio.numerator).div_rem(ratio.denominator) else never
+  versus_half = division.remainder.add(division.remainder).compare(ratio.denominator)
+  goes_up = match rounding {
+    :down => false
+    :up => not division.remainder.is_zero()
+    :half_down => versus_half > 0
+    :half_up => versus_half >= 0
+    :half_even => versus_half > 0 or (versus_half == 0 and division.quotient.is_odd())
+  }
+
+  if goes_up { division.quotient.add(Nat.from_u64(1)) } else { division.quotient }
+}
+
+// The answer is right for the recipe's own constants, and not just for the reduced ratio.
+pub proof fn follows_the_recipe(steps: [Step], count: u64, rounding: Rounding, bits: Bits) {
+  claim is_rounded(
+    scale(count, Ratio.of_steps(steps), rounding, bits).value(),
+    count * multipliers(steps),
+    divisors(steps),
+    rounding,
+  )
+}
+
+// The harm that wrapping does: a clock that jumps backward.
+pub proof fn never_runs_backward(
+  earlier: u64,
+  later: u64,
+  ratio: Ratio,
+  rounding: Rounding,
+  bits: Bits,
+) {
+  require earlier <= later
+  claim scale(earlier, ratio, rounding, bits).value() <= scale(later, ratio, rounding, bits).value()
+}
