@@ -1,22 +1,81 @@
 import cli
 import io
 import ./legacy { Legacy }
+import ./ratios { Ratio }
+import ./recipes { Bits, Recipe }
 import ./report
+import ./scaling { Rounding, scale }
 
 // Converts raw counts exactly, and finds where the old conversions go wrong.
 type Command =
   | list  // list the recipes
+  // convert counts, or those on standard input
+  | convert(recipe: Text, counts: List<u64>, Conversion)
+
+data Conversion {
+  round: Rounding = :down,  // how to round a result
+  bits: Bits = 64,          // how many bits a result has to fit in
+}
 
 Command is cli.Cli
+Conversion is cli.Cli { round as "--round", bits as "--bits N" }
 
-fn run(command: Command) {
+type Refusal = unknown_recipe(Text) | bad_line(Int)
+
+Refusal is Shown {
+  fn text(self) -> LogLine {
+    match self {
+      :unknown_recipe(name) => "there's no recipe named {name}, and `rescale list` shows them all"
+      :bad_line(number) => "line {number} isn't a count from 0 to {u64.max_value()}"
+    }
+  }
+}
+
+table Outcome | exit_code: u8 {
+  fine        | 0
+  trouble     | 1
+}
+
+fn find_recipe(name: Str) -> Recipe {
+  all = Legacy.recipes()
+  all.first_where(recipe => recipe.name == name) else fail Refusal.unknown_recipe(name)
+}
+
+// Passes on the counts that were given, or if there are none, one from each line of standard input.
+fn each_count<E>(given: [u64], handle: fn(u64) fails E) {
+  for count in given { handle(count) }
+  if not given.is_empty() { return }
+
+  var line_number = 0
+  io.each_stdin_line(line => {
+    line_number += 1
+    handle(line.trim().to_u64() else fail Refusal.bad_line(line_number))
+  })
+}
+
+fn convert(recipe: Recipe, counts: [u64], conversion: Conversion) -> Outcome {
+  ratio = Ratio.of_steps(recipe.steps)
+  var outcome = Outcome.fine
+  io.with_stdout(add => each_count(counts, count => {
+    answer = scale(count, ratio, conversion.round, conversion.bits)
+    if answer is :overflow(_) { outcome = :trouble }
+    add(report.answer_line(answer))
+  }))
+
+  outcome
+}
+
+fn run(command: Command) -> Outcome {
   match command {
     :list => io.write_stdout(report.recipe_table(Legacy.recipes()))
+    :convert(name, counts, conversion) => return convert(find_recipe(name), counts, conversion)
   }
+
+  :fine
 }
 
 fn main() -> u8 {
   command = cli.read<Command>("rescale") catch e { return cli.report(e) }
-  run(command) catch e { return io.report(2, "rescale: {e}") }
-  0
+  outcome = run(command) catch e { return io.report(2, "rescale: {e}") }
+  outcome.exit_code
 }
