@@ -67,6 +67,17 @@ pub fn quotient(dividend: Nat, divisor: Nat) -> Nat {
   (dividend.div_rem(divisor) else never).quotient
 }
 
+// Divides, and rounds up.
+pub fn quotient_up(dividend: Nat, divisor: Nat) -> Nat {
+  require not divisor.is_zero()
+  claim (result.value() - 1) * divisor.value() < dividend.value()
+  claim dividend.value() <= result.value() * divisor.value()
+
+  division = dividend.div_rem(divisor) else never
+  if division.remainder.is_zero() { return division.quotient }
+  division.quotient.add(Nat.from_u64(1))
+}
+
 // Euclid's algorithm. Nat has a gcd too, but nothing is proved about that one.
 fn common_factor(a: Nat, b: Nat) -> Nat {
   require not b.is_zero()

@@ -9,3 +9,27 @@ pub fn times(operand: Positive, width: Width = :uint64) -> Step {
 pub fn over(operand: Positive, width: Width = :uint64) -> Step {
   Step { operation: :divide, operand, width }
 }
+
+// A step that's small enough for a test to try every count, and narrow enough to overflow often.
+pub data SmallStep { is_divide: Bool, operand: SmallOperand, is_byte: Bool }
+pub type SmallOperand = Int where 1 <= it <= 40
+pub type SmallChain = List<SmallStep> where it.size <= 5
+
+pub fn steps_of(chain: [SmallStep]) -> List<Step> {
+  chain.map(step => {
+    width: Width = if step.is_byte { :uint8 } else { :uint16 }
+    if step.is_divide { over(u64(step.operand), width) } else { times(u64(step.operand), width) }
+  })
+}
+
+// A plain model of small steps: each one's result in turn, with no wrapping.
+pub fn results(steps: [Step], count: Int) -> List<Int> {
+  var value = count, values = List<Int>()
+  for step in steps {
+    operand = Int(step.operand)
+    value = if step.operation == :divide { value / operand } else { value * operand }
+    values.push(value)
+  }
+
+  values
+}

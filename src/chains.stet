@@ -1,0 +1,37 @@
+// What a chain of steps does to a count, with wrapping and without. The analyses' claims use these
+// terms.
+
+import ./recipes { Step }
+
+// One step's result, before it's stored.
+pub spec fn stepped(step: Step, value: Int) -> Int {
+  if step.operation == :multiply { value * step.operand } else { value / step.operand }
+}
+
+// The steps' result if each had all the room that it needed. Divisions still drop their remainders.
+pub spec fn unwrapped(steps: [Step], count: u64) -> Int {
+  claim result >= 0
+
+  last = steps.last() else return Int(count)
+  stepped(last, unwrapped(steps[..steps.size - 1], count))
+}
+
+// The steps' result in unsigned C arithmetic.
+pub spec fn old_answer(steps: [Step], count: u64) -> Int {
+  last = steps.last() else return Int(count)
+  stepped(last, old_answer(steps[..steps.size - 1], count)) % (1 << last.width.bits)
+}
+
+// Whether a step's result is too large for it, given that the steps before it have room.
+pub spec fn overflows(steps: [Step], at: Int, count: u64) -> Bool {
+  0 <= at < steps.size and unwrapped(steps[..at + 1], count) >= 1 << steps[at].width.bits
+}
+
+pub spec fn overflows_none(steps: [Step], count: u64) -> Bool {
+  every at in 0..steps.size { not overflows(steps, at, count) }
+}
+
+pub proof fn nothing_wraps(steps: [Step], count: u64) {
+  require overflows_none(steps, count)
+  claim old_answer(steps, count) == unwrapped(steps, count)
+}
