@@ -79,7 +79,7 @@ pub fn quotient_up(dividend: Nat, divisor: Nat) -> Nat {
 }
 
 // Euclid's algorithm. Nat has a gcd too, but nothing is proved about that one.
-fn common_factor(a: Nat, b: Nat) -> Nat {
+pub fn common_factor(a: Nat, b: Nat) -> Nat {
   require not b.is_zero()
   claim result.value() > 0
   claim a.value() % result.value() == 0, b.value() % result.value() == 0

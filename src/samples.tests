@@ -33,3 +33,17 @@ pub fn results(steps: [Step], count: Int) -> List<Int> {
 
   values
 }
+
+// A plain model of how far small steps fall below the exact result, rounded down.
+pub fn short_by(steps: [Step], count: Int) -> Int {
+  var product = count, divisor = 1
+  for step in steps {
+    if step.operation == :divide {
+      divisor *= Int(step.operand)
+    } else {
+      product *= Int(step.operand)
+    }
+  }
+
+  product / divisor - (results(steps, count).last() else count)
+}
