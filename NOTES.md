@@ -16,5 +16,6 @@
 3. The count that I'm given as a limit really overflows a step of the old code, and no lower count
    overflows any. If I'm told that there's no limit, no count that my counter can hold overflows.
 4. Below the limit, early division never costs me more than the bound that I'm given.
-5. If I'm told where the old code first goes wrong, it's wrong there, and right at every lower count.
+5. If I'm told where an old answer first comes up short, it's short there, and right at every lower
+   count.
 6. I'm never told that a counter can run for longer than it can.

@@ -1,6 +1,8 @@
 // What a chain of steps does to a count, with wrapping and without. The analyses' claims use these
 // terms.
 
+import big { Nat }
+import ./ratios { quotient }
 import ./recipes { Step }
 
 // One step's result, before it's stored.
@@ -34,4 +36,27 @@ pub spec fn overflows_none(steps: [Step], count: u64) -> Bool {
 pub proof fn nothing_wraps(steps: [Step], count: u64) {
   require overflows_none(steps, count)
   claim old_answer(steps, count) == unwrapped(steps, count)
+}
+
+pub proof fn never_falls(steps: [Step], lower: u64, higher: u64) {
+  require lower <= higher
+  claim unwrapped(steps, lower) <= unwrapped(steps, higher)
+}
+
+// Works out the steps' result with no wrapping.
+pub fn run_unwrapped(steps: [Step], count: u64) -> Nat {
+  claim result.value() == unwrapped(steps, count)
+
+  var value = Nat.from_u64(count)
+  for at, step in steps {
+    invariant value.value() == unwrapped(steps[..at], count)
+
+    operand = Nat.from_u64(step.operand)
+    value = match step.operation {
+      :multiply => value.mul(operand)
+      :divide => quotient(value, operand)
+    }
+  }
+
+  value
 }

@@ -1,0 +1,73 @@
+// Finds the first count whose answer is short because of an early division.
+
+import big { Nat }
+import ./chains { never_falls, run_unwrapped, unwrapped }
+import ./loss { shortfall }
+import ./ratios { Ratio, divisors, multipliers, quotient_up }
+import ./recipes { Positive, Step }
+
+// A chain that loses anything nearly always does so within a few counts. But one can be built that
+// would take years to search, so the search gives up after about a second, and says so.
+const default_tries = 1_000_000
+
+pub type FirstLoss =
+  | nowhere
+  | at(Positive)
+  | unknown_after(u64)  // the search gave up, and found no loss up to this count
+
+// The count up to which no answer is short.
+pub fn FirstLoss.last_good(self, last_count: u64) -> u64 {
+  match self {
+    :nowhere => last_count
+    :at(count) => count - 1
+    :unknown_after(count) => count
+  }
+}
+
+pub fn search(steps: [Step], last_count: u64, tries: Size = default_tries) -> FirstLoss {
+  claim result.last_good(last_count) <= last_count
+  claim if result is :at(count) { count <= last_count and shortfall(steps, count) > 0 }
+  claim every count: u64 {
+    if count <= result.last_good(last_count) { shortfall(steps, count) == 0 }
+  }
+
+  if loss.bound(steps).is_zero() { return :nowhere }
+
+  ratio = Ratio.of_steps(steps)
+  var next: Positive = 1
+  for _ in 0..tries {
+    invariant next - 1 <= last_count
+    invariant every count: u64 {
+      if count < next { shortfall(steps, count) == 0 }
+    }
+
+    if next > last_count { return :nowhere }
+
+    // No answer from here on is lower than this one, so none is short until the exact one passes
+    // it.
+    passed_at = first_above(run_unwrapped(steps, next), ratio)
+    prove every count: u64 {
+      if next <= count < passed_at.value() { shortfall(steps, count) == 0 }
+    } by {
+      never_falls(steps, next, count)
+    }
+
+    some(later) = passed_at.to_u64() else return :nowhere
+    if later <= next { return :at(next) }
+    if later > last_count { return :nowhere }
+    next = later
+  }
+
+  :unknown_after(next - 1)
+}
+
+// The lowest count whose exact result, rounded down, is more than `answer`.
+fn first_above(answer: Nat, ratio: Ratio) -> Nat {
+  require not ratio.numerator.is_zero()
+  claim every count: u64 {
+    (count >= result.value())
+      == (count * ratio.numerator.value() >= (answer.value() + 1) * ratio.denominator.value())
+  }
+
+  quotient_up(answer.add(Nat.from_u64(1)).mul(ratio.denominator), ratio.numerator)
+}

@@ -1,0 +1,26 @@
+import ./samples { SmallChain, over, short_by, steps_of, times }
+
+const any_count = u64.max_value()
+
+expect search([times(1000), over(32_768)], any_count) == :nowhere
+expect search([over(450), times(1000)], any_count) == :at(1)
+expect search([over(450), times(1000)], 0) == :nowhere
+
+test "counts that can't be short are skipped" {
+  steps = [over(1 << 62), times(2)]
+  expect search(steps, any_count, tries: 2) == :at(1 << 61)
+  expect search(steps, (1 << 61) - 1, tries: 2) == :nowhere
+}
+
+test "a search that gives up says how far it got" {
+  trimmed = [times(1001), over(1000), times(10)]
+  expect search(trimmed, any_count) == :at(100)
+  expect search(trimmed, any_count, tries: 50) == :unknown_after(50)
+}
+
+test "matches a search of every count" (chain: SmallChain) {
+  steps = steps_of(chain)
+  first = List.filled_by(1024, count => short_by(steps, count)).find_where(short => short != 0)
+  expect search(steps, 1023)
+    == if first is some(count) { FirstLoss.at(u64(count)) } else { :nowhere }
+}
