@@ -1,6 +1,6 @@
 // Helpers that several modules' tests share.
 
-import ./recipes { Positive, Step, Width }
+import ./recipes { Bits, Positive, Rate, Recipe, Step, Width }
 
 pub fn times(operand: Positive, width: Width = :uint64) -> Step {
   Step { operation: :multiply, operand, width }
@@ -46,4 +46,9 @@ pub fn short_by(steps: [Step], count: Int) -> Int {
   }
 
   product / divisor - (results(steps, count).last() else count)
+}
+
+pub fn recipe_of(take steps: List<Step>, counter_bits: Bits) -> Recipe {
+  rate = Rate { counts: 1, seconds: 1 }
+  Recipe { name: "sample", source: "sample counter", unit: "ms", counter_bits, rate, steps }
 }
