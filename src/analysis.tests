@@ -53,5 +53,5 @@ test "matches running the C code on every count" (chain: SmallChain) {
 
 test "there's no analysis if the C code disagrees" {
   Legacy.run.answer_next(256)
-  expect analyze(recipe_of([times(2, :uint8)], 8)) fails confirm.Unconfirmed { count: 128 }
+  expect analyze(recipe_of([times(2, :uint8)], 8)) fails confirm.Unconfirmed { count: 128, .. }
 }

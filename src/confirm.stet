@@ -5,7 +5,14 @@ import ./overflow { Limit }
 import ./recipes { Step }
 
 // At this count, the C code didn't do what was worked out for it.
-pub data Unconfirmed { count: u64 }
+pub data Unconfirmed { steps: List<Step>, count: u64 }
+
+pub Unconfirmed is Shown {
+  fn text(self) -> LogLine {
+    chain = recipes.chain_text(@steps)
+    "the C code doesn't do what was worked out for {chain} at count {@count}"
+  }
+}
 
 // The limit has to overflow the step that it names, and the count before it no step. If there's no
 // limit, the last count has to overflow no step.
@@ -19,7 +26,7 @@ pub fn limit(steps: [Step], stated: Limit?, last_count: u64) {
 }
 
 fn wraps_first_at(steps: [Step], count: u64, step: Size?) {
-  if first_wrapped_step(steps, count) != step { fail Unconfirmed { count } }
+  if first_wrapped_step(steps, count) != step { fail Unconfirmed { steps, count } }
 }
 
 // The C code doesn't say when it wraps. So this runs one more of its steps each time, and looks for

@@ -14,10 +14,10 @@ test "the step that wraps is found" {
 test "a wrong limit is refused" {
   steps = [times(1, :uint16), times(2, :uint8)]
   limit(steps, Limit { count: 128, step: 1 }, 255)
-  expect limit(steps, Limit { count: 127, step: 1 }, 255) fails Unconfirmed { count: 127 }
-  expect limit(steps, Limit { count: 129, step: 1 }, 255) fails Unconfirmed { count: 128 }
-  expect limit(steps, Limit { count: 128, step: 0 }, 255) fails Unconfirmed { count: 128 }
-  expect limit(steps, none, 255) fails Unconfirmed { count: 255 }
+  expect limit(steps, Limit { count: 127, step: 1 }, 255) fails Unconfirmed { count: 127, .. }
+  expect limit(steps, Limit { count: 129, step: 1 }, 255) fails Unconfirmed { count: 128, .. }
+  expect limit(steps, Limit { count: 128, step: 0 }, 255) fails Unconfirmed { count: 128, .. }
+  expect limit(steps, none, 255) fails Unconfirmed { count: 255, .. }
 }
 
 test "the C code confirms the limit of any steps" (steps: List<Step>, last_count: u64) {

@@ -1,5 +1,7 @@
 import cli
 import io
+import ./analysis { analyze }
+import ./confirm { Unconfirmed }
 import ./legacy { Legacy }
 import ./ratios { Ratio }
 import ./recipes { Bits, Recipe }
@@ -8,7 +10,8 @@ import ./scaling { Rounding, scale }
 
 // Converts raw counts exactly, and finds where the old conversions go wrong.
 type Command =
-  | list  // list the recipes
+  | list    // list the recipes
+  | limits  // say how long each counter can run before trouble
   // convert counts, or those on standard input
   | convert(recipe: Text, counts: List<u64>, Conversion)
 
@@ -68,6 +71,10 @@ fn convert(recipe: Recipe, counts: [u64], conversion: Conversion) -> Outcome {
 fn run(command: Command) -> Outcome {
   match command {
     :list => io.write_stdout(report.recipe_table(Legacy.recipes()))
+    :limits => {
+      analyses = Legacy.recipes().map(recipe => (recipe, analyze(recipe)))
+      io.write_stdout(report.limits_table(analyses))
+    }
     :convert(name, counts, conversion) => return convert(find_recipe(name), counts, conversion)
   }
 
@@ -76,6 +83,9 @@ fn run(command: Command) -> Outcome {
 
 fn main() -> u8 {
   command = cli.read<Command>("rescale") catch e { return cli.report(e) }
-  outcome = run(command) catch e { return io.report(2, "rescale: {e}") }
+  outcome = run(command) catch e {
+    return io.report(if e is Unconfirmed(_) { 3 } else { 2 }, "rescale: {e}")
+  }
+
   outcome.exit_code
 }

@@ -65,3 +65,33 @@ test "a number that's out of range is refused" with scenarios {
       is CommandResult { exit_code: 2, stdout: "", .. }
   })
 }
+
+// These figures were checked by a separate search, in Python's unbounded integers.
+test "limits covers every recipe" with scenarios {
+  expected = """
+    recipe        good up to  for       then                   overflows at  after      division loses
+    tick_ms      429,496,729  49d 17h   overflow                429,496,730  49d 17h    nothing
+    rtc_ms         4,294,967  2m 11s    overflow                  4,294,968  2m 11s     nothing
+    pit_us                 1  838ns     early division            4,294,968  3s 599ms   at most 999 us
+    acpi_us       16,777,215  4s 686ms  rollover                      never  -          nothing
+    video_us     386,547,056  1h 11m    overflow                386,547,057  1h 11m     nothing
+    audio_ns               0  0s        early division  885,443,715,538,059  584y 197d  at most 833 ns
+    cycle_ns  18,446,744,073  7s 686ms  overflow             18,446,744,074  7s 686ms   nothing
+    water_ml               0  0s        early division        1,932,735,600  99d 10h    at most 997 mL
+    fuel_ml                0  0s        early division           18,592,933  12d 21h    at most 17 mL
+    rain_ml              138  23m       overflow                        139  23m        nothing
+    """
+  with_tool(() => {
+    expect run_command("limits") == CommandResult { stdout: "{expected}\n" }
+  })
+}
+
+test "no limit is printed if the C code disagrees" with scenarios {
+  with_tool(() => {
+    Legacy.run.answer_next(4_294_967_300)
+    result = run_command("limits")
+    expect result.exit_code == 3 and result.stdout == ""
+    expect result.stderr
+      == "rescale: the C code doesn't do what was worked out for \"*10 (u32)\" at count 429496730\n"
+  })
+}

@@ -37,6 +37,8 @@ pub Step is Shown {
   }
 }
 
+pub fn chain_text(steps: [Step]) -> Text { steps.map(step => "{step}").join(" ") }
+
 // The largest number that fits in so many bits.
 pub fn largest(bits: Bits) -> u64 {
   claim result == (1 << bits) - 1

@@ -1,14 +1,16 @@
 // The wording and layout of what the commands print.
 
 import unicode
+import ./analysis { Analysis, Trouble }
 import ./ratios { Ratio }
 import ./recipes { Recipe }
+import ./running_time
 import ./scaling { Answer }
 
 pub fn recipe_table(all: [Recipe]) -> Text {
   var rows: List<List<Text>> = [["recipe", "counts", "each is", "old steps"]]
   for recipe in all {
-    steps = recipe.steps.map(step => "{step}").join(" ")
+    steps = recipes.chain_text(recipe.steps)
     rows.push([recipe.name, recipe.source, "{Ratio.of_steps(recipe.steps)} {recipe.unit}", steps])
   }
 
@@ -22,3 +24,41 @@ pub fn answer_line(answer: Answer) -> Text {
     :overflow(value) => "overflow: {value} needs {value.bit_length()} bits\n"
   }
 }
+
+pub fn limits_table(analyses: [(Recipe, Analysis)]) -> Text {
+  var rows: List<List<Text>> = [
+    ["recipe", "good up to", "for", "then", "overflows at", "after", "division loses"],
+  ]
+  for (recipe, analysis) in analyses {
+    (limit, time_to_limit): (Text, Text) = match analysis.limit {
+      some(found) => (grouped(found.count), running_time.describe(found.count - 1, recipe.rate))
+      none => ("never", "-")
+    }
+
+    rows.push([
+      recipe.name,
+      grouped(analysis.last_good),
+      running_time.describe(analysis.last_good, recipe.rate),
+      trouble_name(analysis.trouble),
+      limit,
+      time_to_limit,
+      loss_text(recipe, analysis),
+    ])
+  }
+
+  unicode.format_table(rows, [:left, :right, :left, :left, :right])
+}
+
+table trouble_name(trouble: Trouble) -> Str {
+  :early_division => "early division"
+  :overflow       => "overflow"
+  :rollover       => "rollover"
+  :unknown        => "not searched"
+}
+
+fn loss_text(recipe: Recipe, analysis: Analysis) -> Text {
+  if analysis.loss_bound.is_zero() { return "nothing" }
+  "at most {analysis.loss_bound.decimal().with_commas()} {recipe.unit}"
+}
+
+fn grouped(count: u64) -> Text { "{count}".with_commas() }
