@@ -1,10 +1,11 @@
 import cli
 import io
 import ./analysis { analyze }
+import ./comparison
 import ./confirm { Unconfirmed }
 import ./legacy { Legacy }
 import ./ratios { Ratio }
-import ./recipes { Bits, Recipe }
+import ./recipes { Bits, Recipe, largest }
 import ./report
 import ./scaling { Rounding, scale }
 
@@ -12,8 +13,12 @@ import ./scaling { Rounding, scale }
 type Command =
   | list    // list the recipes
   | limits  // say how long each counter can run before trouble
+  // compare the old answers with the exact ones
+  | compare(recipe: Text, counts: SomeCounts)
   // convert counts, or those on standard input
   | convert(recipe: Text, counts: List<u64>, Conversion)
+
+type SomeCounts = List<u64> where it.size > 0
 
 data Conversion {
   round: Rounding = :down,  // how to round a result
@@ -23,13 +28,14 @@ data Conversion {
 Command is cli.Cli
 Conversion is cli.Cli { round as "--round", bits as "--bits N" }
 
-type Refusal = unknown_recipe(Text) | bad_line(Int)
+type Refusal = unknown_recipe(Text) | bad_line(Int) | beyond_counter(count: u64, bits: Bits)
 
 Refusal is Shown {
   fn text(self) -> LogLine {
     match self {
       :unknown_recipe(name) => "there's no recipe named {name}, and `rescale list` shows them all"
       :bad_line(number) => "line {number} isn't a count from 0 to {u64.max_value()}"
+      :beyond_counter(count, bits) => "this {bits}-bit counter can't hold {count}"
     }
   }
 }
@@ -68,6 +74,16 @@ fn convert(recipe: Recipe, counts: [u64], conversion: Conversion) -> Outcome {
   outcome
 }
 
+fn compare(recipe: Recipe, counts: [u64]) -> Outcome {
+  if counts.first_where(count => count > largest(recipe.counter_bits)) is some(count) {
+    fail Refusal.beyond_counter(count, recipe.counter_bits)
+  }
+
+  comparisons = counts.map(count => comparison.compare(recipe.steps, count))
+  io.write_stdout(report.comparison_table(recipe, comparisons))
+  if comparisons.all(compared => compared.verdict is :right) { :fine } else { :trouble }
+}
+
 fn run(command: Command) -> Outcome {
   match command {
     :list => io.write_stdout(report.recipe_table(Legacy.recipes()))
@@ -75,6 +91,7 @@ fn run(command: Command) -> Outcome {
       analyses = Legacy.recipes().map(recipe => (recipe, analyze(recipe)))
       io.write_stdout(report.limits_table(analyses))
     }
+    :compare(name, counts) => return compare(find_recipe(name), counts)
     :convert(name, counts, conversion) => return convert(find_recipe(name), counts, conversion)
   }
 

@@ -95,3 +95,28 @@ test "no limit is printed if the C code disagrees" with scenarios {
       == "rescale: the C code doesn't do what was worked out for \"*10 (u32)\" at count 429496730\n"
   })
 }
+
+test "compare says why an old answer is wrong" with scenarios {
+  expected = """
+        count  old answer         exact  verdict
+            1        0 us          0 us  right
+        1,193        0 us        999 us  short by 999 us
+    4,294,968        0 us  3,599,591 us  step 1 overflows
+    """
+  with_tool(() => {
+    expect run_command("compare pit_us 1 1193 4294968")
+      == CommandResult { exit_code: 1, stdout: "{expected}\n" }
+  })
+}
+
+test "compare takes only counts that the counter can hold" with scenarios {
+  with_tool(() => {
+    expect run_command("compare acpi_us 0 16777215").exit_code == 0
+    expect run_command("compare acpi_us 0 16777216") == CommandResult {
+      exit_code: 2,
+      stderr: "rescale: this 24-bit counter can't hold 16777216\n",
+    }
+
+    expect run_command("compare acpi_us").exit_code == 2
+  })
+}

@@ -1,7 +1,9 @@
 // The wording and layout of what the commands print.
 
+import big { Nat }
 import unicode
 import ./analysis { Analysis, Trouble }
+import ./comparison { Comparison }
 import ./ratios { Ratio }
 import ./recipes { Recipe }
 import ./running_time
@@ -58,7 +60,25 @@ table trouble_name(trouble: Trouble) -> Str {
 
 fn loss_text(recipe: Recipe, analysis: Analysis) -> Text {
   if analysis.loss_bound.is_zero() { return "nothing" }
-  "at most {analysis.loss_bound.decimal().with_commas()} {recipe.unit}"
+  "at most {amount(analysis.loss_bound, recipe)}"
 }
+
+pub fn comparison_table(recipe: Recipe, comparisons: [Comparison]) -> Text {
+  var rows: List<List<Text>> = [["count", "old answer", "exact", "verdict"]]
+  for compared in comparisons {
+    verdict = match compared.verdict {
+      :right => "right"
+      :short_by(gap) => "short by {amount(gap, recipe)}"
+      :overflow(step) => "step {step + 1} overflows"
+    }
+
+    old_answer = amount(Nat.from_u64(compared.old_answer), recipe)
+    rows.push([grouped(compared.count), old_answer, amount(compared.exact, recipe), verdict])
+  }
+
+  unicode.format_table(rows, [:right, :right, :right])
+}
+
+fn amount(value: Nat, recipe: Recipe) -> Text { "{value.decimal().with_commas()} {recipe.unit}" }
 
 fn grouped(count: u64) -> Text { "{count}".with_commas() }
