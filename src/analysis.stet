@@ -1,13 +1,13 @@
 // All that's known about where one recipe goes wrong.
 
 import big { Nat }
-import ./chains { nothing_wraps, old_answer, overflows_none }
+import ./chains { nothing_wraps, old_answer, overflows, overflows_none }
 import ./confirm
 import ./first_loss { FirstLoss }
 import ./loss { shortfall }
 import ./overflow { Limit }
 import ./ratios { divisors, multipliers }
-import ./recipes { Recipe, largest }
+import ./recipes { Positive, Recipe, largest }
 
 // What happens at the count after the last good one.
 pub type Trouble = early_division | overflow | rollover | unknown
@@ -27,6 +27,30 @@ pub fn analyze(recipe: Recipe) -> Analysis {
   analysis = work_out(recipe)
   confirm.limit(recipe.steps, analysis.limit, largest(recipe.counter_bits))
   analysis
+}
+
+// Where one step first overflows. It's `hidden` if an earlier step has wrapped by then, so that it
+// would overflow at that count only if the steps before it were widened.
+pub type StepOverflow = nowhere | at(Positive) | hidden(Positive)
+
+pub fn step_overflow(recipe: Recipe, at: Size) -> StepOverflow {
+  require at < recipe.steps.size
+  claim every count: u64 {
+    if succeeds and count < 1 << recipe.counter_bits {
+      overflows(recipe.steps, at, count) == match result {
+        :nowhere => false
+        :at(first) | :hidden(first) => count >= first
+      }
+    }
+  }
+
+  last_count = largest(recipe.counter_bits)
+  count = overflow.step_limit(recipe.steps, at, last_count) else return :nowhere
+  so_far = recipe.steps[..at + 1]
+  own_limit = Limit { count, step: at }
+  if overflow.limit(so_far, last_count) != own_limit { return :hidden(count) }
+  confirm.limit(so_far, own_limit, last_count)
+  :at(count)
 }
 
 // Whether the counter can hold a count, no step overflows, and the old answer is the exact one,

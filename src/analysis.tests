@@ -55,3 +55,19 @@ test "there's no analysis if the C code disagrees" {
   Legacy.run.answer_next(256)
   expect analyze(recipe_of([times(2, :uint8)], 8)) fails confirm.Unconfirmed { count: 128, .. }
 }
+
+fn step_overflows(steps: List<recipes.Step>) -> List<StepOverflow> {
+  List.filled_by(steps.size, at => step_overflow(recipe_of(steps, 16), at))
+}
+
+test "a step is hidden by an earlier one that wraps first, or at the same count" {
+  expect step_overflows([times(2, :uint16), times(2, :uint8)]) == [:at(32_768), :at(64)]
+  expect step_overflows([times(2, :uint8), times(2, :uint16)]) == [:at(128), :hidden(16_384)]
+  expect step_overflows([times(2, :uint8), times(1, :uint8)]) == [:at(128), :hidden(128)]
+  expect step_overflows([times(2, :uint8), over(2, :uint16)]) == [:at(128), :nowhere]
+}
+
+test "a step's count is refused if the C code disagrees" {
+  Legacy.run.answer_next(256)
+  expect step_overflows([times(2, :uint8)]) fails confirm.Unconfirmed { count: 128, .. }
+}

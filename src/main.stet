@@ -1,6 +1,6 @@
 import cli
 import io
-import ./analysis { analyze }
+import ./analysis { analyze, step_overflow }
 import ./comparison
 import ./confirm { Unconfirmed }
 import ./legacy { Legacy }
@@ -11,8 +11,12 @@ import ./scaling { Rounding, scale }
 
 // Converts raw counts exactly, and finds where the old conversions go wrong.
 type Command =
-  | list    // list the recipes
-  | limits  // say how long each counter can run before trouble
+  // list the recipes
+  | list
+  // say how long each counter can run before trouble
+  | limits
+  // show where each step of a recipe goes wrong
+  | explain(recipe: Text)
   // compare the old answers with the exact ones
   | compare(recipe: Text, counts: SomeCounts)
   // convert counts, or those on standard input
@@ -84,6 +88,18 @@ fn compare(recipe: Recipe, counts: [u64]) -> Outcome {
   if comparisons.all(compared => compared.verdict is :right) { :fine } else { :trouble }
 }
 
+fn explain(recipe: Recipe) {
+  found = analyze(recipe)
+  overflows = List.filled_by(recipe.steps.size, at => step_overflow(recipe, at))
+  counts: List<u64> = match found.limit {
+    some(limit) => [limit.count - 1, limit.count]
+    none => [largest(recipe.counter_bits)]
+  }
+
+  evidence = counts.map(count => comparison.compare(recipe.steps, count))
+  io.write_stdout(report.explanation(recipe, found, overflows, evidence))
+}
+
 fn run(command: Command) -> Outcome {
   match command {
     :list => io.write_stdout(report.recipe_table(Legacy.recipes()))
@@ -91,6 +107,7 @@ fn run(command: Command) -> Outcome {
       analyses = Legacy.recipes().map(recipe => (recipe, analyze(recipe)))
       io.write_stdout(report.limits_table(analyses))
     }
+    :explain(name) => explain(find_recipe(name))
     :compare(name, counts) => return compare(find_recipe(name), counts)
     :convert(name, counts, conversion) => return convert(find_recipe(name), counts, conversion)
   }

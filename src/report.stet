@@ -2,10 +2,10 @@
 
 import big { Nat }
 import unicode
-import ./analysis { Analysis, Trouble }
+import ./analysis { Analysis, StepOverflow, Trouble }
 import ./comparison { Comparison }
 import ./ratios { Ratio }
-import ./recipes { Recipe }
+import ./recipes { Recipe, largest }
 import ./running_time
 import ./scaling { Answer }
 
@@ -61,6 +61,56 @@ table trouble_name(trouble: Trouble) -> Str {
 fn loss_text(recipe: Recipe, analysis: Analysis) -> Text {
   if analysis.loss_bound.is_zero() { return "nothing" }
   "at most {amount(analysis.loss_bound, recipe)}"
+}
+
+// `overflows` has an item for each step, and `evidence` has the counts on each side of the limit.
+pub fn explanation(
+  recipe: Recipe,
+  analysis: Analysis,
+  overflows: [StepOverflow],
+  evidence: [Comparison],
+) -> Text {
+  ratio = Ratio.of_steps(recipe.steps)
+  rollover = running_time.describe(largest(recipe.counter_bits), recipe.rate)
+  [
+    "{recipe.name}: {recipe.source}. Each count is {ratio} {recipe.unit}.\n"
+      + "Its {recipe.counter_bits}-bit counter rolls over after {rollover}.\n",
+    step_table(recipe, overflows),
+    "{limit_sentence(recipe, analysis)}\n{comparison_table(recipe, evidence)}",
+    "{loss_sentences(recipe, analysis)}\n",
+  ].join("\n")
+}
+
+fn step_table(recipe: Recipe, overflows: [StepOverflow]) -> Text {
+  var rows: List<List<Text>> = [["step", "does", "first overflows"]]
+  for at, step in recipe.steps {
+    first = match overflows[at] {
+      :nowhere => "never"
+      :at(count) => "at {grouped(count)}"
+      :hidden(count) => "would at {grouped(count)}, if the steps before it were widened"
+    }
+
+    rows.push(["{at + 1}", "{step}", first])
+  }
+
+  unicode.format_table(rows, [])
+}
+
+fn limit_sentence(recipe: Recipe, analysis: Analysis) -> Text {
+  limit = analysis.limit else return "No count overflows. The C code confirms it at the last:"
+  time = running_time.describe(limit.count - 1, recipe.rate)
+  "The limit is {grouped(limit.count)}, after {time}. The C code confirms both sides:"
+}
+
+fn loss_sentences(recipe: Recipe, analysis: Analysis) -> Text {
+  bound = "Early division loses {loss_text(recipe, analysis)}."
+  if analysis.loss_bound.is_zero() { return bound }
+  match analysis.first_loss {
+    :nowhere => "{bound} No answer is short before the first overflow or rollover."
+    :at(count) => "{bound} The first short answer is at count {grouped(count)}."
+    :unknown_after(count) =>
+      "{bound} No answer is short up to count {grouped(count)}, where the search gave up."
+  }
 }
 
 pub fn comparison_table(recipe: Recipe, comparisons: [Comparison]) -> Text {
