@@ -2,5 +2,37 @@
 # Tries the built program, $PROGRAM, with its C half. It runs in an empty folder.
 set -eu
 
-"$PROGRAM" list > out
-grep -q '^rtc_ms ' out
+# Runs the program, saves what it prints in the file out, and checks its exit code.
+expect_exit() {
+  expected=$1
+  shift
+  code=0
+  "$PROGRAM" "$@" > out || code=$?
+  [ "$code" = "$expected" ] || { echo "$*: expected exit code $expected, but got $code"; exit 1; }
+}
+
+expect_exit 0 list
+recipes=$(awk 'NR > 1 { print $1 }' out)
+[ -n "$recipes" ]
+
+# Each limit that's printed overflows a step of the C code, and the count before it doesn't.
+expect_exit 0 limits
+mv out limits
+for recipe in $recipes; do
+  expect_exit 0 explain "$recipe"
+  limit=$(sed -n 's/^The limit is \([0-9,]*\), .*/\1/p' out)
+  grep -q "^$recipe .* ${limit:-never} " limits
+  [ -n "$limit" ] || continue
+  limit=$(echo "$limit" | tr -d ,)
+  expect_exit 1 compare "$recipe" $((limit - 1)) "$limit"
+  [ "$(grep -n overflows out | cut -d: -f1)" = 3 ]
+done
+
+expect_exit 1 convert water_ml 18446744073709551615
+[ "$(cat out)" = 'overflow: 40992764608243448033 needs 66 bits' ]
+
+# A million counts, across the old limit. They're small enough for awk's arithmetic to be exact.
+awk 'BEGIN { for (n = 4000000; n < 5000000; n++) printf "%d\n", n }' > counts
+awk '{ printf "%d\n", int(($1 * 1000 + 16384) / 32768) }' counts > expected
+expect_exit 0 convert rtc_ms --round half-up < counts
+cmp expected out
