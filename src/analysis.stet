@@ -64,6 +64,21 @@ spec fn is_good(recipe: Recipe, count: u64) -> Bool {
 
 fn work_out(recipe: Recipe) -> Analysis {
   claim every count: u64 {
+    if count < 1 << recipe.counter_bits {
+      overflows_none(recipe.steps, count)
+        == not (result.limit is some(found) and count >= found.count)
+    }
+  }
+
+  claim every count: u64 {
+    0 <= shortfall(recipe.steps, count) <= result.loss_bound.value()
+  }
+
+  claim if result.first_loss is :at(count) {
+    count == result.last_good + 1 and result.trouble == :early_division
+  }
+
+  claim every count: u64 {
     if count <= result.last_good { is_good(recipe, count) }
   }
 

@@ -38,6 +38,11 @@ pub proof fn nothing_wraps(steps: [Step], count: u64) {
   claim old_answer(steps, count) == unwrapped(steps, count)
 }
 
+// So a step that never overflows with room before it doesn't overflow after a wrap, either.
+pub proof fn wrapping_only_lowers(steps: [Step], count: u64) {
+  claim 0 <= old_answer(steps, count) <= unwrapped(steps, count)
+}
+
 pub proof fn never_falls(steps: [Step], lower: u64, higher: u64) {
   require lower <= higher
   claim unwrapped(steps, lower) <= unwrapped(steps, higher)
