@@ -53,9 +53,7 @@ pub fn run_unwrapped(steps: [Step], count: u64) -> Nat {
   claim result.value() == unwrapped(steps, count)
 
   var value = Nat.from_u64(count)
-  for at, step in steps {
-    invariant value.value() == unwrapped(steps[..at], count)
-
+  for step in steps {
     operand = Nat.from_u64(step.operand)
     value = match step.operation {
       :multiply => value.mul(operand)

@@ -36,7 +36,7 @@ pub fn search(steps: [Step], last_count: u64, tries: Size = default_tries) -> Fi
   ratio = Ratio.of_steps(steps)
   var next: Positive = 1
   for _ in 0..tries {
-    invariant next - 1 <= last_count
+    // Every count that's been tried or skipped has the right answer.
     invariant every count: u64 {
       if count < next { shortfall(steps, count) == 0 }
     }

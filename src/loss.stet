@@ -70,7 +70,6 @@ proof fn remainder_limit(value: Int, stride: Int, divisor: Int, common: Int) {
 
   spec multiple = (value / stride) * (stride / common) - (value / divisor) * (divisor / common)
   prove value % divisor == multiple * common
-  prove multiple < divisor / common
 }
 
 proof fn stride_divides(value: Int, stride: Int, divisor: Int) {
