@@ -19,3 +19,18 @@
 5. If I'm told where an old answer first comes up short, it's short there, and right at every lower
    count.
 6. I'm never told that a counter can run for longer than it can.
+
+## Other rules
+- A step stores its result in a variable of 8, 16, 32 or 64 bits, so a division can overflow too.
+- A step that overflows counts as trouble, even in the odd case where the answer survives it.
+- A running time starts from a count of 0, at the counter's fastest rate. It ends at the last count
+  before the trouble, since the first count may come at once. It's cut down to two units, and never
+  rounded up. A year is 365.25 days.
+- With several divisions, the loss bound may be more than any count really loses.
+- The search for the first short answer gives up after a million tries, and then says how far it got,
+  with "not searched" in `limits`. No recipe in the tables comes close. Overflow limits are worked
+  out directly, and need no search.
+- `convert` takes any 64-bit count, since software may have extended the counter. `compare` refuses
+  one that the counter can't hold.
+- `convert` carries on after an overflow, but stops at the first line that isn't a count, even a blank
+  one. Spaces around a count are ignored.
