@@ -21,9 +21,21 @@ pub spec fn divisors(steps: [Step]) -> Int {
   if last.operation == :divide { before * last.operand } else { before }
 }
 
+// A whole number of any size. `every factor: Int` would stop at 64 bits, and a ratio's terms don't.
+pub spec data Factor { value: Int }
+
+pub spec fn Factor.divides(self, number: Int) -> Bool { @value > 0 and number % @value == 0 }
+
+pub spec fn share_no_factor(a: Int, b: Int) -> Bool {
+  every factor: Factor {
+    if factor.divides(a) and factor.divides(b) { factor.value == 1 }
+  }
+}
+
 // A fraction in its lowest terms.
 pub type Ratio { pub readonly numerator: Nat, pub readonly denominator: Nat }
   claim @denominator.value() > 0
+  claim share_no_factor(@numerator.value(), @denominator.value())
 
 pub fn Ratio.new(numerator: Nat, denominator: Nat) -> Ratio {
   require not denominator.is_zero()
@@ -83,7 +95,36 @@ pub fn common_factor(a: Nat, b: Nat) -> Nat {
   require not b.is_zero()
   claim result.value() > 0
   claim a.value() % result.value() == 0, b.value() % result.value() == 0
+  claim share_no_factor(a.value() / result.value(), b.value() / result.value())
 
   remainder = (a.div_rem(b) else never).remainder
-  if remainder.is_zero() { copy b } else { common_factor(b, remainder) }
+  if remainder.is_zero() { return copy b }
+  common = common_factor(b, remainder)
+  proof euclid_step(a.value(), b.value(), common.value())
+  common
+}
+
+// If `common` takes every shared factor out of `b` and the remainder, it does so for `a` and `b`.
+proof fn euclid_step(a: Int, b: Int, common: Int) {
+  require a >= 0, b > 0, common > 0, b % common == 0, (a % b) % common == 0
+  require share_no_factor(b / common, (a % b) / common)
+  claim share_no_factor(a / common, b / common)
+
+  prove a == ((a / b) * (b / common) + (a % b) / common) * common
+  prove a / common == (a / b) * (b / common) + (a % b) / common
+  prove every factor: Factor {
+    if factor.divides(a / common) and factor.divides(b / common) {
+      factor.divides((a % b) / common)
+    }
+  } by {
+    divides_the_rest(factor.value, a / common, a / b, b / common, (a % b) / common)
+  }
+}
+
+proof fn divides_the_rest(factor: Int, whole: Int, times: Int, part: Int, rest: Int) {
+  require factor > 0, times >= 0, part >= 0, rest >= 0, whole == times * part + rest
+  require whole % factor == 0, part % factor == 0
+  claim rest % factor == 0
+
+  prove rest == (whole / factor - times * (part / factor)) * factor
 }
