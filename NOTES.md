@@ -5,7 +5,9 @@
   also that the count before a limit overflows *no* step. Both can't hold of every step, since one
   of them goes first. So a recipe has one limit, the lowest of its steps' counts, and that is
   confirmed on both sides. The other steps' counts are shown beside it. Where an earlier step has
-  wrapped by then, the count is worded as "would overflow", once the earlier steps are widened.
+  wrapped by then, the count is worded as "would overflow", once the earlier steps are widened. A
+  step that's shown as overflowing "at" a count is the first to overflow there, and at the count before,
+  neither it nor an earlier step does. A *later* step may, as with steps 1 and 3 of `audio_ns`.
 - **What is "exact"?** The ratio that the recipe's own constants spell out. If a constant is itself
   a rough value for the hardware, the new answer is as rough.
 

@@ -1,7 +1,9 @@
 // All that's known about where one recipe goes wrong.
 
 import big { Nat }
-import ./chains { nothing_wraps, old_answer, overflows, overflows_none }
+import ./chains {
+  nothing_wraps, old_answer, overflows, overflows_first, overflows_none, wraps, wraps_if_first,
+}
 import ./confirm
 import ./first_loss { FirstLoss }
 import ./loss { shortfall }
@@ -35,8 +37,20 @@ pub type StepOverflow = nowhere | at(Positive) | hidden(Positive)
 
 pub fn step_overflow(recipe: Recipe, at: Size) -> StepOverflow {
   require at < recipe.steps.size
+  claim if succeeds { result == work_out_step(recipe, at) }
+
+  found = work_out_step(recipe, at)
+  if found is :at(count) {
+    confirm.limit(recipe.steps[..at + 1], Limit { count, step: at }, largest(recipe.counter_bits))
+  }
+
+  found
+}
+
+fn work_out_step(recipe: Recipe, at: Size) -> StepOverflow {
+  require at < recipe.steps.size
   claim every count: u64 {
-    if succeeds and count < 1 << recipe.counter_bits {
+    if count < 1 << recipe.counter_bits {
       overflows(recipe.steps, at, count) == match result {
         :nowhere => false
         :at(first) | :hidden(first) => count >= first
@@ -44,13 +58,60 @@ pub fn step_overflow(recipe: Recipe, at: Size) -> StepOverflow {
     }
   }
 
+  claim if result is :at(first) | :hidden(first) { first < 1 << recipe.counter_bits }
+
+  // It's the first step to overflow at that count, and at a lower one no step as far as this does.
+  // A later step may.
+  claim if result is :at(first) {
+    overflows_first(recipe.steps, at, first) and every count: u64 {
+      if count < first { overflows_none(recipe.steps[..at + 1], count) }
+    }
+  }
+
+  claim if result is :hidden(first) {
+    any earlier in 0..at { overflows(recipe.steps, earlier, first) }
+  }
+
   last_count = largest(recipe.counter_bits)
   count = overflow.step_limit(recipe.steps, at, last_count) else return :nowhere
-  so_far = recipe.steps[..at + 1]
-  own_limit = Limit { count, step: at }
-  if overflow.limit(so_far, last_count) != own_limit { return :hidden(count) }
-  confirm.limit(so_far, own_limit, last_count)
-  :at(count)
+  so_far = overflow.limit(recipe.steps[..at + 1], last_count)
+  proof chains.later_steps_do_not_matter(recipe.steps, at + 1, count)
+  prove not overflows_none(recipe.steps[..at + 1], count)
+  prove so_far is some(found) and found.count <= count
+  prove if so_far is some(found) { overflows(recipe.steps, found.step, count) } by {
+    if so_far is some(found) {
+      chains.later_steps_do_not_matter(recipe.steps, at + 1, found.count)
+      chains.never_falls(recipe.steps[..found.step + 1], found.count, count)
+    }
+  }
+
+  if so_far == Limit { count, step: at } { :at(count) } else { :hidden(count) }
+}
+
+// The harm: a step that wraps sooner than I'm told, or that doesn't wrap where I'm told it does.
+pub proof fn step_wraps_as_shown(recipe: Recipe, at: Size, count: u64) {
+  require at < recipe.steps.size, count < 1 << recipe.counter_bits
+  claim if wraps(recipe.steps, at, count) {
+    work_out_step(recipe, at) is :at(first) | :hidden(first) and first <= count
+  }
+
+  claim if work_out_step(recipe, at) is :at(first) and first == count {
+    wraps(recipe.steps, at, count)
+  }
+
+  wraps_if_first(recipe.steps, at, count)
+}
+
+// The recipe's limit is shown beside the step that it names, and no step shows a lower count.
+pub proof fn steps_agree_with_the_limit(recipe: Recipe, at: Size) {
+  require at < recipe.steps.size
+  claim if work_out(recipe).limit is some(limit) and limit.step == at {
+    work_out_step(recipe, at) == :at(limit.count)
+  }
+
+  claim if work_out_step(recipe, at) is :at(first) | :hidden(first) {
+    work_out(recipe).limit is some(limit) and limit.count <= first
+  }
 }
 
 // Whether the counter can hold a count, no step overflows, and the old answer is the exact one,
@@ -63,6 +124,11 @@ spec fn is_good(recipe: Recipe, count: u64) -> Bool {
 }
 
 fn work_out(recipe: Recipe) -> Analysis {
+  claim if result.limit is some(found) {
+    found.count < 1 << recipe.counter_bits
+      and overflows_first(recipe.steps, found.step, found.count)
+  }
+
   claim every count: u64 {
     if count < 1 << recipe.counter_bits {
       overflows_none(recipe.steps, count)

@@ -67,6 +67,13 @@ test "a step is hidden by an earlier one that wraps first, or at the same count"
   expect step_overflows([times(2, :uint8), over(2, :uint16)]) == [:at(128), :nowhere]
 }
 
+test "a step isn't hidden by a later one, even if that wraps at the count before" {
+  steps = [times(2, :uint16), times(2, :uint8)]
+  expect step_overflow(recipe_of(steps, 16), 0) == :at(32_768)
+  expect confirm.first_wrapped_step(steps, 32_768) == 0
+  expect confirm.first_wrapped_step(steps, 32_767) == 1
+}
+
 test "a step's count is refused if the C code disagrees" {
   Legacy.run.answer_next(256)
   expect step_overflows([times(2, :uint8)]) fails confirm.Unconfirmed { count: 128, .. }

@@ -33,6 +33,36 @@ pub spec fn overflows_none(steps: [Step], count: u64) -> Bool {
   every at in 0..steps.size { not overflows(steps, at, count) }
 }
 
+// Whether a step overflows, and none before it does.
+pub spec fn overflows_first(steps: [Step], at: Int, count: u64) -> Bool {
+  overflows(steps, at, count) and every earlier in 0..at { not overflows(steps, earlier, count) }
+}
+
+// Whether a step's result is too large for it in unsigned C arithmetic, where the steps before it
+// may have wrapped.
+pub spec fn wraps(steps: [Step], at: Int, count: u64) -> Bool {
+  0 <= at < steps.size
+    and stepped(steps[at], old_answer(steps[..at], count)) >= 1 << steps[at].width.bits
+}
+
+// A step wraps only if it overflows, and the first step that overflows does wrap.
+pub proof fn wraps_if_first(steps: [Step], at: Size, count: u64) {
+  require at < steps.size
+  claim if wraps(steps, at, count) { overflows(steps, at, count) }
+  claim if overflows_first(steps, at, count) { wraps(steps, at, count) }
+
+  wrapping_only_lowers(steps[..at], count)
+  later_steps_do_not_matter(steps, at, count)
+  if overflows_first(steps, at, count) { nothing_wraps(steps[..at], count) }
+}
+
+pub proof fn later_steps_do_not_matter(steps: [Step], size: Size, count: u64) {
+  require size <= steps.size
+  claim every at in 0..size {
+    overflows(steps[..size], at, count) == overflows(steps, at, count)
+  }
+}
+
 pub proof fn nothing_wraps(steps: [Step], count: u64) {
   require overflows_none(steps, count)
   claim old_answer(steps, count) == unwrapped(steps, count)
