@@ -25,6 +25,8 @@
 ## Other rules
 - A step stores its result in a variable of 8, 16, 32 or 64 bits, so a division can overflow too.
 - A step that overflows counts as trouble, even in the odd case where the answer survives it.
+- If a step of the C code gives a result that's neither right nor wrapped, that isn't called an
+  overflow. The command stops with exit code 3.
 - A running time starts from a count of 0, at the counter's fastest rate. It ends at the last count
   before the trouble, since the first count may come at once. It's cut down to two units, and never
   rounded up. A year is 365.25 days.

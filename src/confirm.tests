@@ -11,6 +11,13 @@ test "the step that wraps is found" {
   expect first_wrapped_step(steps, any_count) == 0
 }
 
+test "a wrong answer isn't taken for a wrap" {
+  // The right answers are 10 for a count of 5, and 256, which wraps to 0, for 128.
+  count: u64 = each(5, 128)
+  Legacy.run.answer_next(each(1, 255, 256))
+  expect first_wrapped_step([times(2, :uint8)], count) fails Unconfirmed { .. }
+}
+
 test "a wrong limit is refused" {
   steps = [times(1, :uint16), times(2, :uint8)]
   limit(steps, Limit { count: 128, step: 1 }, 255)
