@@ -4,7 +4,7 @@ import big { Nat }
 import ./chains {
   nothing_wraps, old_answer, overflows, overflows_first, overflows_none, wraps, wraps_if_first,
 }
-import ./confirm
+import ./confirm { is_as_described, is_confirmed }
 import ./first_loss { FirstLoss }
 import ./loss { shortfall }
 import ./overflow { Limit }
@@ -25,6 +25,11 @@ pub type Analysis {
 
 pub fn analyze(recipe: Recipe) -> Analysis {
   claim if succeeds { result == work_out(recipe) and confirm.limit returned _ }
+  claim if succeeds {
+    is_confirmed(recipe.steps, result.limit, largest(recipe.counter_bits))
+  }
+
+  claim if fails { not is_as_described() }
 
   analysis = work_out(recipe)
   confirm.limit(recipe.steps, analysis.limit, largest(recipe.counter_bits))
@@ -38,6 +43,11 @@ pub type StepOverflow = nowhere | at(Positive) | hidden(Positive)
 pub fn step_overflow(recipe: Recipe, at: Size) -> StepOverflow {
   require at < recipe.steps.size
   claim if succeeds { result == work_out_step(recipe, at) }
+  claim if succeeds and result is :at(count) {
+    is_confirmed(recipe.steps[..at + 1], Limit { count, step: at }, largest(recipe.counter_bits))
+  }
+
+  claim if fails { not is_as_described() }
 
   found = work_out_step(recipe, at)
   if found is :at(count) {

@@ -20,12 +20,29 @@ pub Unconfirmed is Shown {
 // The limit has to overflow the step that it names, and the count before it no step. If there's no
 // limit, the last count has to overflow no step.
 pub fn limit(steps: [Step], stated: Limit?, last_count: u64) {
+  claim if succeeds { is_confirmed(steps, stated, last_count) }
+  claim if fails and holds_on_both_sides(steps, stated, last_count) { not is_as_described() }
+
   if stated is some(found) {
     wraps_first_at(steps, found.count, found.step)
     wraps_first_at(steps, found.count - 1, none)
   } else {
     wraps_first_at(steps, last_count, none)
   }
+}
+
+// Whether the limit holds, and the C code was run on each side of it to see that.
+pub spec fn is_confirmed(steps: [Step], stated: Limit?, last_count: u64) -> Bool {
+  holds_on_both_sides(steps, stated, last_count) and match stated {
+    some(found) => was_run_as_far_as(found.step, steps, found.count)
+      and was_run_as_far_as(none, steps, found.count - 1)
+    none => was_run_as_far_as(none, steps, last_count)
+  }
+}
+
+pub spec fn holds_on_both_sides(steps: [Step], stated: Limit?, last_count: u64) -> Bool {
+  found = stated else return overflows_none(steps, last_count)
+  overflows_first(steps, found.step, found.count) and overflows_none(steps, found.count - 1)
 }
 
 fn wraps_first_at(steps: [Step], count: u64, step: Size?) {
