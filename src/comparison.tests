@@ -1,6 +1,5 @@
 // These tests call the real C code.
 
-import ./loss
 import ./samples { over, times }
 
 test "an overflow is reported even if the answer happens to survive it" {

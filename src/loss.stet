@@ -10,6 +10,11 @@ pub spec fn shortfall(steps: [Step], count: u64) -> Int {
   count * multipliers(steps) / divisors(steps) - unwrapped(steps, count)
 }
 
+// Dropping remainders never takes a result above the exact fraction.
+pub proof fn never_gains(steps: [Step], count: u64) {
+  claim unwrapped(steps, count) * divisors(steps) <= count * multipliers(steps)
+}
+
 // No count's result falls short by more than this.
 pub fn bound(steps: [Step]) -> Nat {
   claim every count: u64 { 0 <= shortfall(steps, count) <= result.value() }

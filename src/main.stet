@@ -79,6 +79,11 @@ fn convert(recipe: Recipe, counts: [u64], conversion: Conversion) -> Outcome {
 }
 
 fn compare(recipe: Recipe, counts: [u64]) -> Outcome {
+  claim if succeeds {
+    (result is :fine)
+      == every comparison.compare(_, _) returned compared { compared.verdict is :right }
+  }
+
   if counts.first_where(count => count > largest(recipe.counter_bits)) is some(count) {
     fail Refusal.beyond_counter(count, recipe.counter_bits)
   }
