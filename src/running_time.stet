@@ -16,22 +16,63 @@ table Unit    | symbol: Str | nanoseconds: Positive {
   nanosecond  | "ns"        | 1
 }
 
-// The time from zero to `count` at the counter's fastest rate, in its largest unit and the next, as
-// in "49d 17h". The rest is dropped, so that the time is never overstated.
-pub fn describe(count: u64, rate: Rate) -> Text {
-  var left = nanoseconds(count, rate), parts = List<Text>()
-  for unit in Unit.all {
-    division = left.div_rem(Nat.from_u64(unit.nanoseconds)) else never
-    is_second_unit = not parts.is_empty()
-    if not division.quotient.is_zero() {
-      parts.push("{division.quotient.decimal().with_commas()}{unit.symbol}")
-    }
-
-    if is_second_unit { break }
-    left = division.remainder
+// The nanoseconds that a reader takes a symbol to mean. The claims use this and not the table's
+// column, so that a slip in the table can't change both.
+spec fn meaning(symbol: Str) -> Int {
+  second = 1000 * 1000 * 1000
+  match symbol {
+    "ns" => 1
+    "us" => 1000
+    "ms" => 1000 * 1000
+    "s" => second
+    "m" => 60 * second
+    "h" => 60 * 60 * second
+    "d" => 24 * 60 * 60 * second
+    "y" => 36_525 * 24 * 60 * 60 * second / 100
+    else => 0
   }
+}
 
-  if parts.is_empty() { "0s" } else { parts.join(" ") }
+// A whole number of one unit, such as "49d".
+data Part { amount: Nat, unit: Unit }
+
+spec fn Part.nanoseconds(self) -> Int { @amount.value() * meaning(@unit.symbol) }
+
+// A time in its largest unit and the next, as in "49d 17h".
+pub type RunningTime { major: Part, minor: Part? }
+
+// The time that the printed parts add up to.
+pub spec fn RunningTime.nanoseconds(self) -> Int {
+  @major.nanoseconds() + if @minor is some(part) { part.nanoseconds() } else { 0 }
+}
+
+// The time from zero to `count` at the counter's fastest rate. What doesn't fit in two units is
+// dropped, so that the time is never overstated.
+pub fn time_to(count: u64, rate: Rate) -> RunningTime {
+  claim result.nanoseconds() * rate.counts <= count * rate.seconds * 1_000_000_000
+
+  // Nor is much dropped. The most is nearly an hour of "1d".
+  claim 24 * (count * rate.seconds * 1_000_000_000 / rate.counts) <= 25 * result.nanoseconds()
+
+  split(nanoseconds(count, rate))
+}
+
+pub fn describe(count: u64, rate: Rate) -> Text { time_to(count, rate).text() }
+
+fn split(total: Nat) -> RunningTime {
+  claim 0 <= total.value() - result.nanoseconds() <= result.nanoseconds() / 24
+
+  major_unit = largest_unit_in(total) else :second
+  division = total.div_rem(Nat.from_u64(major_unit.nanoseconds)) else never
+  major = Part { amount: division.quotient, unit: major_unit }
+  unit = Unit.all.get(Int(major_unit) + 1) else return RunningTime { major, minor: none }
+  amount = quotient(division.remainder, Nat.from_u64(unit.nanoseconds))
+  RunningTime { major, minor: if amount.is_zero() { none } else { Part { amount, unit } } }
+}
+
+// Returns none for a time of zero.
+fn largest_unit_in(total: Nat) -> Unit? {
+  Unit.all.first_where(unit => total.compare(Nat.from_u64(unit.nanoseconds)) >= 0)
 }
 
 fn nanoseconds(count: u64, rate: Rate) -> Nat {
@@ -41,3 +82,18 @@ fn nanoseconds(count: u64, rate: Rate) -> Nat {
   per_period = Nat.from_u64(rate.seconds).mul(Nat.from_u64(Unit.second.nanoseconds))
   quotient(Nat.from_u64(count).mul(per_period), Nat.from_u64(rate.counts))
 }
+
+pub RunningTime is Shown {
+  fn text(self) -> Text {
+    claim result.bytes == match @minor {
+      some(minor) => @major.spelling() + " ".bytes + minor.spelling()
+      none => @major.spelling()
+    }
+
+    if @minor is some(minor) { "{@major.text()} {minor.text()}" } else { @major.text() }
+  }
+}
+
+fn Part.text(self) -> Text { "{@amount.decimal().with_commas()}{@unit.symbol}" }
+
+spec fn Part.spelling(self) -> [u8] { decimal_with_commas(@amount.value()) + @unit.symbol.bytes }

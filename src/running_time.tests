@@ -16,3 +16,19 @@ test "a time is never rounded up" {
   expect at_hertz(86_399, 1) == "23h 59m"
   expect at_hertz(31_557_599, 1) == "365d 5h"
 }
+
+test "a time of exactly one unit is given in that unit" {
+  expect at_hertz(1, 1_000_000_000) == "1ns"
+  expect at_hertz(1, 1_000_000) == "1us"
+  expect at_hertz(1, 1000) == "1ms"
+  expect at_hertz(1, 1) == "1s"
+  expect at_hertz(60, 1) == "1m"
+  expect at_hertz(3600, 1) == "1h"
+  expect at_hertz(86_400, 1) == "1d"
+  expect at_hertz(31_557_600, 1) == "1y"
+}
+
+test "the longest time of all" {
+  expect describe(u64.max_value(), Rate { counts: 1, seconds: u64.max_value() })
+    == "10,782,897,524,556,318,079,526,995,693,092y 335d"
+}
