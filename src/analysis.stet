@@ -10,6 +10,7 @@ import ./loss { shortfall }
 import ./overflow { Limit }
 import ./ratios { divisors, multipliers }
 import ./recipes { Positive, Recipe, largest }
+import ./running_time { RunningTime, allows_no_more, time_to }
 
 // What happens at the count after the last good one.
 pub type Trouble = early_division | overflow | rollover | unknown
@@ -21,6 +22,9 @@ pub type Analysis {
   pub readonly first_loss: FirstLoss,  // among the counts below the limit
   pub readonly last_good: u64,
   pub readonly trouble: Trouble,
+  pub readonly time_to_trouble: RunningTime,
+  pub readonly time_to_limit: RunningTime?,
+  pub readonly time_to_rollover: RunningTime,
 }
 
 pub fn analyze(recipe: Recipe) -> Analysis {
@@ -122,6 +126,15 @@ pub proof fn steps_agree_with_the_limit(recipe: Recipe, at: Size) {
   claim if work_out_step(recipe, at) is :at(first) | :hidden(first) {
     work_out(recipe).limit is some(limit) and limit.count <= first
   }
+
+  if work_out(recipe) returns found and work_out_step(recipe, at) returns shown {
+    if found.limit is some(limit) and limit.step == at {
+      prove overflows_none(recipe.steps, limit.count - 1)
+      prove shown is :at(first) | :hidden(first) and first == limit.count
+    }
+
+    if shown is :at(first) | :hidden(first) { prove not overflows_none(recipe.steps, first) }
+  }
 }
 
 // Whether the counter can hold a count, no step overflows, and the old answer is the exact one,
@@ -170,6 +183,14 @@ fn work_out(recipe: Recipe) -> Analysis {
     }
   }
 
+  claim result.time_to_trouble.is_time_to(result.last_good, recipe.rate)
+  claim result.time_to_rollover.is_time_to((1 << recipe.counter_bits) - 1, recipe.rate)
+  claim match result.limit {
+    some(found) =>
+      result.time_to_limit is some(time) and time.is_time_to(found.count - 1, recipe.rate)
+    none => result.time_to_limit is none
+  }
+
   last_count = largest(recipe.counter_bits)
   limit = overflow.limit(recipe.steps, last_count)
   last_unwrapped = if limit is some(found) { found.count - 1 } else { last_count }
@@ -195,5 +216,33 @@ fn work_out(recipe: Recipe) -> Analysis {
     first_loss: found_loss,
     last_good,
     trouble,
+    time_to_trouble: time_to(last_good, recipe.rate),
+    time_to_limit: if limit is none { none } else { time_to(last_unwrapped, recipe.rate) },
+    time_to_rollover: time_to(last_count, recipe.rate),
+  }
+}
+
+// The harm: trouble that comes before the time that I was given is up.
+pub proof fn no_trouble_comes_early(recipe: Recipe, count: Int) {
+  require count >= 0
+  claim if work_out(recipe).time_to_rollover.allows(count, recipe.rate) {
+    count < 1 << recipe.counter_bits
+  }
+
+  claim if work_out(recipe).time_to_limit is some(time) and time.allows(count, recipe.rate) {
+    count < 1 << recipe.counter_bits and overflows_none(recipe.steps, u64(count))
+  }
+
+  claim if work_out(recipe).time_to_trouble.allows(count, recipe.rate) {
+    count < 1 << recipe.counter_bits and is_good(recipe, u64(count))
+  }
+
+  if work_out(recipe) returns found {
+    allows_no_more(found.time_to_rollover, largest(recipe.counter_bits), count, recipe.rate)
+    allows_no_more(found.time_to_trouble, found.last_good, count, recipe.rate)
+    if count <= found.last_good { prove is_good(recipe, u64(count)) }
+    if found.limit is some(limit) and found.time_to_limit is some(time) {
+      allows_no_more(time, limit.count - 1, count, recipe.rate)
+    }
   }
 }

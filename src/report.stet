@@ -5,8 +5,7 @@ import unicode
 import ./analysis { Analysis, StepOverflow, Trouble }
 import ./comparison { Comparison }
 import ./ratios { Ratio }
-import ./recipes { Recipe, largest }
-import ./running_time
+import ./recipes { Recipe }
 import ./scaling { Answer }
 
 pub fn recipe_table(all: [Recipe]) -> Text {
@@ -32,18 +31,13 @@ pub fn limits_table(analyses: [(Recipe, Analysis)]) -> Text {
     ["recipe", "good up to", "for", "then", "overflows at", "after", "division loses"],
   ]
   for (recipe, analysis) in analyses {
-    (limit, time_to_limit): (Text, Text) = match analysis.limit {
-      some(found) => (grouped(found.count), running_time.describe(found.count - 1, recipe.rate))
-      none => ("never", "-")
-    }
-
     rows.push([
       recipe.name,
       grouped(analysis.last_good),
-      running_time.describe(analysis.last_good, recipe.rate),
+      "{analysis.time_to_trouble}",
       trouble_name(analysis.trouble),
-      limit,
-      time_to_limit,
+      if analysis.limit is some(found) { grouped(found.count) } else { "never" },
+      if analysis.time_to_limit is some(time) { "{time}" } else { "-" },
       loss_text(recipe, analysis),
     ])
   }
@@ -71,12 +65,11 @@ pub fn explanation(
   evidence: [Comparison],
 ) -> Text {
   ratio = Ratio.of_steps(recipe.steps)
-  rollover = running_time.describe(largest(recipe.counter_bits), recipe.rate)
   [
     "{recipe.name}: {recipe.source}. Each count is {ratio} {recipe.unit}.\n"
-      + "Its {recipe.counter_bits}-bit counter rolls over after {rollover}.\n",
+      + "Its {recipe.counter_bits}-bit counter rolls over after {analysis.time_to_rollover}.\n",
     step_table(recipe, overflows),
-    "{limit_sentence(recipe, analysis)}\n{comparison_table(recipe, evidence)}",
+    "{limit_sentence(analysis)}\n{comparison_table(recipe, evidence)}",
     "{loss_sentences(recipe, analysis)}\n",
   ].join("\n")
 }
@@ -96,9 +89,9 @@ fn step_table(recipe: Recipe, overflows: [StepOverflow]) -> Text {
   unicode.format_table(rows, [])
 }
 
-fn limit_sentence(recipe: Recipe, analysis: Analysis) -> Text {
+fn limit_sentence(analysis: Analysis) -> Text {
   limit = analysis.limit else return "No count overflows. The C code confirms it at the last:"
-  time = running_time.describe(limit.count - 1, recipe.rate)
+  time = analysis.time_to_limit else panic("a limit has a time")
   "The limit is {grouped(limit.count)}, after {time}. The C code confirms both sides:"
 }
 

@@ -16,3 +16,14 @@ test "a search that gave up isn't reported as finding nothing" {
   expect loss_sentences(recipe, found).ends_with("up to count 1,000,000, where the search gave up.")
   expect limits_table([(recipe, found)]).contains("1,000,000  11d 13h  not searched")
 }
+
+// The real counters are so fast that one count more or less seldom shows in two units.
+test "each time ends at the count before its trouble" {
+  recipe = recipe_of([times(6, :uint8), over(5), times(2)], 6)
+  found = analyze(recipe)
+  expect limits_table([(recipe, found)]).lines()[1].words().list().join(" ")
+    == "sample 2 2s early division 43 42s at most 1 ms"
+
+  text = explanation(recipe, found, [:at(43), :nowhere, :nowhere], [])
+  expect text.contains("rolls over after 1m 3s.") and text.contains("The limit is 43, after 42s.")
+}

@@ -46,18 +46,30 @@ pub spec fn RunningTime.nanoseconds(self) -> Int {
   @major.nanoseconds() + if @minor is some(part) { part.nanoseconds() } else { 0 }
 }
 
-// The time from zero to `count` at the counter's fastest rate. What doesn't fit in two units is
-// dropped, so that the time is never overstated.
-pub fn time_to(count: u64, rate: Rate) -> RunningTime {
-  claim result.nanoseconds() * rate.counts <= count * rate.seconds * 1_000_000_000
+// Whether this is no more than the time from zero to `count` at the counter's fastest rate, and not
+// much less. The most that two units can drop is nearly an hour of "1d".
+pub spec fn RunningTime.is_time_to(self, count: Int, rate: Rate) -> Bool {
+  exact = count * rate.seconds * 1_000_000_000 / rate.counts
+  0 <= exact - @nanoseconds() <= @nanoseconds() / 24
+}
 
-  // Nor is much dropped. The most is nearly an hour of "1d".
-  claim 24 * (count * rate.seconds * 1_000_000_000 / rate.counts) <= 25 * result.nanoseconds()
+// What doesn't fit in two units is dropped, so that the time is never overstated.
+pub fn time_to(count: u64, rate: Rate) -> RunningTime {
+  claim result.is_time_to(count, rate)
 
   split(nanoseconds(count, rate))
 }
 
-pub fn describe(count: u64, rate: Rate) -> Text { time_to(count, rate).text() }
+// Whether a counter that starts at zero can get to `count` before the time is up. Its first count
+// may come at once.
+pub spec fn RunningTime.allows(self, count: Int, rate: Rate) -> Bool {
+  (count - 1) * rate.seconds * 1_000_000_000 < @nanoseconds() * rate.counts
+}
+
+pub proof fn allows_no_more(time: RunningTime, last: u64, count: Int, rate: Rate) {
+  require time.is_time_to(last, rate)
+  claim if time.allows(count, rate) { count <= last }
+}
 
 fn split(total: Nat) -> RunningTime {
   claim 0 <= total.value() - result.nanoseconds() <= result.nanoseconds() / 24

@@ -1,3 +1,5 @@
+fn describe(count: u64, rate: Rate) -> Text { "{time_to(count, rate)}" }
+
 fn at_hertz(count: u64, counts: Positive) -> Text { describe(count, Rate { counts, seconds: 1 }) }
 
 expect at_hertz(0, 1) == "0s"
