@@ -142,8 +142,11 @@ pub proof fn steps_agree_with_the_limit(recipe: Recipe, at: Size) {
 spec fn is_good(recipe: Recipe, count: u64) -> Bool {
   count < 1 << recipe.counter_bits
     and overflows_none(recipe.steps, count)
-    and old_answer(recipe.steps, count)
-      == count * multipliers(recipe.steps) / divisors(recipe.steps)
+    and old_answer(recipe.steps, count) == exact_answer(recipe, count)
+}
+
+spec fn exact_answer(recipe: Recipe, count: u64) -> Int {
+  count * multipliers(recipe.steps) / divisors(recipe.steps)
 }
 
 fn work_out(recipe: Recipe) -> Analysis {
@@ -163,9 +166,25 @@ fn work_out(recipe: Recipe) -> Analysis {
     0 <= shortfall(recipe.steps, count) <= result.loss_bound.value()
   }
 
-  claim if result.first_loss is :at(count) {
-    count == result.last_good + 1 and result.trouble == :early_division
+  // The same, of the answer that the old code gives.
+  claim every count: u64 {
+    if overflows_none(recipe.steps, count) {
+      0
+        <= exact_answer(recipe, count) - old_answer(recipe.steps, count)
+        <= result.loss_bound.value()
+    }
   }
+
+  // `explain` words the first loss, and `limits` the trouble, so they have to tell the same story.
+  claim match result.first_loss {
+    :at(count) => count == result.last_good + 1 and result.trouble == :early_division
+    :unknown_after(count) => count == result.last_good and result.trouble == :unknown
+    :nowhere => result.trouble is :overflow | :rollover
+  }
+
+  // Giving up at once would meet the other claims.
+  claim if result.trouble == :unknown { result.last_good >= 1_000_000 }
+  claim (result.trouble == :rollover) == (result.last_good + 1 == 1 << recipe.counter_bits)
 
   claim every count: u64 {
     if count <= result.last_good { is_good(recipe, count) }
@@ -202,7 +221,7 @@ fn work_out(recipe: Recipe) -> Analysis {
   }
 
   prove every count: u64 {
-    if count <= last_unwrapped {
+    if overflows_none(recipe.steps, count) {
       old_answer(recipe.steps, count) == chains.unwrapped(recipe.steps, count)
     }
   } by {

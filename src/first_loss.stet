@@ -27,6 +27,7 @@ pub fn FirstLoss.last_good(self, last_count: u64) -> u64 {
 pub fn search(steps: [Step], last_count: u64, tries: Size = default_tries) -> FirstLoss {
   claim result.last_good(last_count) <= last_count
   claim if result is :at(count) { count <= last_count and shortfall(steps, count) > 0 }
+  claim if result is :unknown_after(count) { tries <= count and (count < last_count or tries == 0) }
   claim every count: u64 {
     if count <= result.last_good(last_count) { shortfall(steps, count) == 0 }
   }
@@ -35,7 +36,9 @@ pub fn search(steps: [Step], last_count: u64, tries: Size = default_tries) -> Fi
 
   ratio = Ratio.of_steps(steps)
   var next: Positive = 1
-  for _ in 0..tries {
+  for tried in 0..tries {
+    invariant tried < next and (tried == 0 or next <= last_count)
+
     // Every count that's been tried or skipped has the right answer.
     invariant every count: u64 {
       if count < next { shortfall(steps, count) == 0 }

@@ -12,6 +12,10 @@ test "counts that can't be short are skipped" {
   expect search(steps, (1 << 61) - 1, tries: 2) == :nowhere
 }
 
+test "a loss that's beyond every count isn't found" {
+  expect search([over(1 << 63), over(8), times(2)], any_count) == :nowhere
+}
+
 test "a search that gives up says how far it got" {
   trimmed = [times(1001), over(1000), times(10)]
   expect search(trimmed, any_count) == :at(100)
