@@ -4,7 +4,7 @@ import ./analysis { analyze, step_overflow }
 import ./comparison
 import ./confirm { Unconfirmed }
 import ./legacy { Legacy }
-import ./ratios { Ratio }
+import ./ratios { Ratio, divisors, multipliers }
 import ./recipes { Bits, Recipe, largest }
 import ./report
 import ./scaling { Rounding, scale }
@@ -67,6 +67,18 @@ fn each_count<E>(given: [u64], handle: fn(u64) fails E) {
 }
 
 fn convert(recipe: Recipe, counts: [u64], conversion: Conversion) -> Outcome {
+  claim before scale(_, ratio, rounding, bits) {
+    ratio.numerator.value() * divisors(recipe.steps)
+        == multipliers(recipe.steps) * ratio.denominator.value()
+      and rounding == conversion.round
+      and bits == conversion.bits
+  }
+
+  claim before report.answer_line(answer) { last scale returned scaled and scaled == answer }
+  claim if succeeds {
+    (result is :fine) == every scale(_, _, _, _) returned answer { answer is :fits(_) }
+  }
+
   ratio = Ratio.of_steps(recipe.steps)
   var outcome = Outcome.fine
   io.with_stdout(add => each_count(counts, count => {

@@ -20,6 +20,11 @@ pub fn recipe_table(all: [Recipe]) -> Text {
 
 // An overflow's line doesn't start with a number, so that a script can't take it for a result.
 pub fn answer_line(answer: Answer) -> Text {
+  claim match answer {
+    :fits(value) => result.bytes == signed_decimal(value) + "\n".bytes
+    :overflow(_) => result.starts_with("overflow")
+  }
+
   match answer {
     :fits(value) => "{value}\n"
     :overflow(value) => "overflow: {value} needs {value.bit_length()} bits\n"
