@@ -33,3 +33,19 @@ test "a quotient drops its remainder, and wraps if its variable is too narrow" {
 }
 
 test "with no steps, the count is unchanged" { expect Legacy.run([], 7) == 7 }
+
+// The proofs describe the C code as doing this, even after a step has wrapped.
+test "any steps are run in unsigned arithmetic" (steps: List<Step>, count: u64) {
+  var value = count
+  for step in steps {
+    value = if step.operation == :divide { value / step.operand } else { value *% step.operand }
+    value = match step.width {
+      :uint8 => value & 0xff
+      :uint16 => value & 0xffff
+      :uint32 => value & 0xffff_ffff
+      :uint64 => value
+    }
+  }
+
+  expect Legacy.run(steps, count) == value
+}

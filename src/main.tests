@@ -1,6 +1,8 @@
 // These tests run the real main, with the real C code, on a simulated machine.
 
 import server/scenarios { CommandResult, run_command }
+import ./recipes { Step }
+import ./samples { SmallChain, recipe_of, results, short_by, steps_of }
 
 fn with_tool(scene: fn()) { scenarios.run(main, autostart: false, scene) }
 
@@ -86,6 +88,16 @@ test "limits covers every recipe" with scenarios {
   })
 }
 
+test "explain and compare print nothing if the C code disagrees" with scenarios {
+  command = each("explain tick_ms", "compare tick_ms 1")
+  with_tool(() => {
+    // No wrap explains this answer. `compare` runs the step twice.
+    Legacy.run.answer_next(3)
+    if command.starts_with("compare") { Legacy.run.answer_next(3) }
+    expect run_command(command) is CommandResult { exit_code: 3, stdout: "", .. }
+  })
+}
+
 test "no limit is printed if the C code disagrees" with scenarios {
   with_tool(() => {
     Legacy.run.answer_next(4_294_967_300)
@@ -160,5 +172,97 @@ test "explain shows the last count if none overflows" with scenarios {
     """
   with_tool(() => {
     expect run_command("explain acpi_us") == CommandResult { stdout: "{expected}\n" }
+  })
+}
+
+// The tests below put a generated recipe, with an 8-bit counter, in place of the old tables. They
+// compare what's printed with a plain model that tries every count.
+
+fn run_on_sample(steps: List<Step>, command: Str) -> CommandResult {
+  Legacy.recipes.answer_next([recipe_of(steps, 8)])
+  run_command(command)
+}
+
+// Each line, with no commas in its numbers and one space between its columns.
+fn plain_lines(result: CommandResult) -> List<Text> {
+  result.stdout.replace(",", "").lines().map(line => line.words().list().join(" "))
+}
+
+fn is_too_large(steps: [Step], at: Int, count: Int) -> Bool {
+  results(steps, count)[at] >= 1 << steps[at].width.bits
+}
+
+fn first_too_large(steps: [Step], count: Int) -> Int? {
+  List.filled_by(steps.size, at => is_too_large(steps, at, count)).find(true)
+}
+
+// The lowest count of the sample counter that meets a condition.
+fn first_count(condition: fn(Int) -> Bool) -> Int? {
+  List.filled_by(256, count => condition(count)).find(true)
+}
+
+test "explain shows what a search finds for each step" (chain: SmallChain) with scenarios {
+  steps = steps_of(chain)
+  with_tool(() => {
+    lines = plain_lines(run_on_sample(steps, "explain sample"))
+    for at, step in steps {
+      shown: Text = match first_count(count => is_too_large(steps, at, count)) {
+        none => "never"
+        some(count) if first_too_large(steps, count) == at => "at {count}"
+        some(count) => "would at {count} if the steps before it were widened"
+      }
+
+      expect lines.has("{at + 1} {step} {shown}")
+    }
+
+    sentence: Text = match first_count(count => first_too_large(steps, count) is not none) {
+      some(limit) => "The limit is {limit} after {seconds(limit - 1)}. "
+      none => "No count overflows. "
+    }
+
+    expect lines.any(line => line.starts_with(sentence))
+  })
+}
+
+// The sample counter gains one count a second.
+fn seconds(total: Int) -> Text {
+  if total < 60 { return "{total}s" }
+  if total % 60 == 0 { "{total / 60}m" } else { "{total / 60}m {total % 60}s" }
+}
+
+test "limits shows what a search finds" (chain: SmallChain) with scenarios {
+  steps = steps_of(chain)
+  limit = first_count(count => first_too_large(steps, count) is not none)
+  short = first_count(count => short_by(steps, count) > 0) else 256
+  bad = min(limit else 256, short)
+  trouble = if bad == limit {
+    "overflow"
+  } else if bad < 256 {
+    "early division"
+  } else {
+    "rollover"
+  }
+
+  overflow: Text = if limit is some(count) { "{count} {seconds(count - 1)}" } else { "never -" }
+  with_tool(() => {
+    row = plain_lines(run_on_sample(steps, "limits"))[1]
+    expect row.starts_with("sample {bad - 1} {seconds(bad - 1)} {trouble} {overflow} ")
+  })
+}
+
+test "compare gives the model's verdict" (chain: SmallChain, count: u8) with scenarios {
+  steps = steps_of(chain)
+  short = short_by(steps, count)
+  exact = (results(steps, count).last() else Int(count)) + short
+  verdict: Text = match first_too_large(steps, count) {
+    some(at) => "step {at + 1} overflows"
+    none => if short == 0 { "right" } else { "short by {short} ms" }
+  }
+
+  with_tool(() => {
+    result = run_on_sample(steps, "compare sample {count}")
+    expect plain_lines(result)[1]
+      == "{count} {Legacy.run(steps, u64(count))} ms {exact} ms {verdict}"
+    expect result.exit_code == if verdict == "right" { 0 } else { 1 }
   })
 }
