@@ -36,3 +36,12 @@ awk 'BEGIN { for (n = 4000000; n < 5000000; n++) printf "%d\n", n }' > counts
 awk '{ printf "%d\n", int(($1 * 1000 + 16384) / 32768) }' counts > expected
 expect_exit 0 convert rtc_ms --round half-up < counts
 cmp expected out
+
+# Output that can't be written is never taken for success, or for an overflow.
+if [ -c /dev/full ]; then
+  for command in list limits 'explain rtc_ms' 'compare rain_ml 139' 'convert tick_ms 1 --bits 1'; do
+    code=0
+    "$PROGRAM" $command > /dev/full 2> errors || code=$?
+    [ "$code" = 2 ] || { echo "$command on a full disk: expected exit code 2, but got $code"; exit 1; }
+  done
+fi
