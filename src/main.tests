@@ -60,6 +60,13 @@ test "an unknown recipe is refused" with scenarios {
   })
 }
 
+test "a recipe's name has to match exactly" with scenarios {
+  name = each("tick", "tick_ms2", "TICK_MS")
+  with_tool(() => {
+    expect run_command("convert {name} 1") is CommandResult { exit_code: 2, stdout: "", .. }
+  })
+}
+
 test "a number that's out of range is refused" with scenarios {
   arguments = each("-1", "18446744073709551616", "1 --bits 0", "1 --bits 65")
   with_tool(() => {

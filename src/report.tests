@@ -9,6 +9,19 @@ test "a loss that the counter never gets to" {
     == "Early division loses at most 9 ms. No answer is short before the first overflow or rollover."
 }
 
+test "a bound that's wider than a word" {
+  recipe = recipe_of([over(1 << 40), times(1 << 35), times(1 << 35)], 8)
+  expect loss_sentences(recipe, analyze(recipe))
+    == "Early division loses at most 1,180,591,620,716,337,561,600 ms."
+      + " The first short answer is at count 1."
+}
+
+test "a first loss that comes late" {
+  recipe = recipe_of([times(10_001), over(10_000), times(10)], 32)
+  expect loss_sentences(recipe, analyze(recipe))
+    == "Early division loses at most 9 ms. The first short answer is at count 1,000."
+}
+
 test "a search that gave up isn't reported as finding nothing" {
   set_time_limit(120s)
   recipe = recipe_of([times((1 << 32) + 1), over(1 << 32), times(2)], 32)
