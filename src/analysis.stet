@@ -89,12 +89,11 @@ fn work_out_step(recipe: Recipe, at: Size) -> StepOverflow {
   last_count = largest(recipe.counter_bits)
   count = overflow.step_limit(recipe.steps, at, last_count) else return :nowhere
   so_far = overflow.limit(recipe.steps[..at + 1], last_count)
+
+  // A step that overflows at a lower count still does at this one.
   proof chains.later_steps_do_not_matter(recipe.steps, at + 1, count)
-  prove not overflows_none(recipe.steps[..at + 1], count)
-  prove so_far is some(found) and found.count <= count
   prove if so_far is some(found) { overflows(recipe.steps, found.step, count) } by {
     if so_far is some(found) {
-      chains.later_steps_do_not_matter(recipe.steps, at + 1, found.count)
       chains.never_falls(recipe.steps[..found.step + 1], found.count, count)
     }
   }
@@ -130,7 +129,6 @@ pub proof fn steps_agree_with_the_limit(recipe: Recipe, at: Size) {
   if work_out(recipe) returns found and work_out_step(recipe, at) returns shown {
     if found.limit is some(limit) and limit.step == at {
       prove overflows_none(recipe.steps, limit.count - 1)
-      prove shown is :at(first) | :hidden(first) and first == limit.count
     }
 
     if shown is :at(first) | :hidden(first) { prove not overflows_none(recipe.steps, first) }
@@ -259,7 +257,8 @@ pub proof fn no_trouble_comes_early(recipe: Recipe, count: Int) {
   if work_out(recipe) returns found {
     allows_no_more(found.time_to_rollover, largest(recipe.counter_bits), count, recipe.rate)
     allows_no_more(found.time_to_trouble, found.last_good, count, recipe.rate)
-    if count <= found.last_good { prove is_good(recipe, u64(count)) }
+
+    // The prover finds this one by itself, but it's the same reason as for the other two.
     if found.limit is some(limit) and found.time_to_limit is some(time) {
       allows_no_more(time, limit.count - 1, count, recipe.rate)
     }

@@ -52,7 +52,6 @@ pub proof fn wraps_if_first(steps: [Step], at: Size, count: u64) {
   claim if overflows_first(steps, at, count) { wraps(steps, at, count) }
 
   wrapping_only_lowers(steps[..at], count)
-  later_steps_do_not_matter(steps, at, count)
   if overflows_first(steps, at, count) { nothing_wraps(steps[..at], count) }
 }
 

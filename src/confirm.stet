@@ -59,9 +59,9 @@ pub fn first_wrapped_step(steps: [Step], count: u64) -> Size? {
 
   var input = count
   for at, step in steps {
-    invariant input == unwrapped(steps[..at], count)
+    // Nothing has overflowed so far, so the C code's last result is the true one.
     invariant every earlier in 0..at { not overflows(steps, earlier, count) }
-    invariant every size in 1..=at { was_run(steps[..size], count) }
+    invariant input == unwrapped(steps[..at], count)
 
     operand = Nat.from_u64(step.operand)
     exact = match step.operation {
@@ -69,10 +69,7 @@ pub fn first_wrapped_step(steps: [Step], count: u64) -> Size? {
       :divide => quotient(Nat.from_u64(input), operand)
     }
 
-    proof chains.later_steps_do_not_matter(steps, at, count)
     proof chains.nothing_wraps(steps[..at], count)
-    prove exact.value() == unwrapped(steps[..at + 1], count)
-    prove exact.value() % (1 << step.width.bits) == old_answer(steps[..at + 1], count)
     output = Legacy.run(steps[..at + 1], count)
     if exact.low_bits(step.width.bits).to_u64() != output { fail Unconfirmed { steps, count } }
     if exact.to_u64() != output { return at }

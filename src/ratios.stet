@@ -110,21 +110,5 @@ proof fn euclid_step(a: Int, b: Int, common: Int) {
   require share_no_factor(b / common, (a % b) / common)
   claim share_no_factor(a / common, b / common)
 
-  prove a == ((a / b) * (b / common) + (a % b) / common) * common
   prove a / common == (a / b) * (b / common) + (a % b) / common
-  prove every factor: Factor {
-    if factor.divides(a / common) and factor.divides(b / common) {
-      factor.divides((a % b) / common)
-    }
-  } by {
-    divides_the_rest(factor.value, a / common, a / b, b / common, (a % b) / common)
-  }
-}
-
-proof fn divides_the_rest(factor: Int, whole: Int, times: Int, part: Int, rest: Int) {
-  require factor > 0, times >= 0, part >= 0, rest >= 0, whole == times * part + rest
-  require whole % factor == 0, part % factor == 0
-  claim rest % factor == 0
-
-  prove rest == (whole / factor - times * (part / factor)) * factor
 }
