@@ -14,19 +14,20 @@
 ## Rules that must always hold
 1. A new answer is the exact result, rounded as I asked, or else it says that it overflowed. It never
    wraps, and it never says overflow of a result that fits.
-2. Reducing a recipe to one ratio doesn't change what it converts to.
+2. Reducing a recipe to one ratio doesn't change what it converts to, and leaves it in lowest terms.
 3. The count that I'm given as a limit really overflows a step of the old code, and no lower count
    overflows any. If I'm told that there's no limit, no count that my counter can hold overflows.
 4. Below the limit, early division never costs me more than the bound that I'm given.
 5. If I'm told where an old answer first comes up short, it's short there, and right at every lower
    count.
 6. I'm never told that a counter can run for longer than it can.
+7. `compare` never calls a wrong answer right, and blames only the first step that really overflows.
 
 ## Other rules
 - A step stores its result in a variable of 8, 16, 32 or 64 bits, so a division can overflow too.
 - A step that overflows counts as trouble, even in the odd case where the answer survives it.
-- If a step of the C code gives a result that's neither right nor wrapped, that isn't called an
-  overflow. The command stops with exit code 3.
+- If a step of the C code, up to the first that wraps, gives a result that's neither right nor wrapped,
+  that isn't called an overflow. The command stops with exit code 3.
 - A running time starts from a count of 0, at the counter's fastest rate. It ends at the last count
   before the trouble, since the first count may come at once. It's cut down to two units, and never
   rounded up. A year is 365.25 days.

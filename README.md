@@ -64,25 +64,49 @@ The exit code is 1 if `convert` reported an overflow or `compare` found trouble,
 output that couldn't be written, and 3 if the C code didn't do what was worked out for it.
 
 ## How sure it is
-**Proved,** for any chain of steps and any count, of the numbers before they're formatted:
+**Proved,** for any chain of steps and any count:
 - A new answer is the count times the recipe's multipliers, over its divisors, rounded as asked. It's
-  reported as an overflow exactly when it doesn't fit. A higher count never gives a lower answer.
+  reported as an overflow exactly when it doesn't fit. A higher count never gives a lower answer. An
+  answer's line is its digits, or else begins with "overflow".
+- A recipe's ratio is in its lowest terms, however large they are.
 - The limit overflows a step, and no lower count overflows any. If there's no limit, no count that the
-  counter can hold overflows. Each step's own count is the first to overflow it, given room in the
-  steps before it.
+  counter can hold overflows.
+- Each step's own count is the first to overflow it, given room in the steps before it, and no lower
+  count wraps it. A step that's shown "at" a count is the first to overflow there, and at lower counts
+  neither it nor an earlier step does. (A later one may. See NOTES.md.) It's "would at" only if an
+  earlier step overflows at that count. The lowest of the steps' counts is the limit.
 - While no step overflows, early division loses no more than the bound.
 - Every old answer is right as far as "good up to", and the next count has the trouble that's named.
-  ("Not searched" names none. See NOTES.md.)
-- A running time, in nanoseconds, is the count over the rate, rounded down.
+  The first short answer, where one is given, is that next count. "Not searched" names no trouble, and
+  is never said before a million counts.
+- A counter that starts at 0 and keeps to its rate can't reach its trouble, its limit or its rollover
+  before the time that's given for it is up. That's the time as it's spelled, such as "49d 17h". It's
+  at most 4% below the true time in whole nanoseconds.
+- `compare` names the first step that overflows, if any does. Otherwise it says "right" exactly when the
+  C code's answer is the exact one, rounded down, and else gives the difference.
+- If they run to their end, `convert` reports trouble exactly when an answer overflowed, and `compare`
+  exactly when a verdict isn't "right".
 
-What's proved about the old code is proved of a description of unsigned arithmetic, in
-src/chains.stet, and not of the C itself.
+**Where the proofs stop.** What's proved about the old code is proved of a description of unsigned
+arithmetic, in src/chains.stet, and not of the C itself. The proofs start from the recipe that the glue
+hands over, and the count that was read. Except for a time and an answer's line, they end before the
+numbers are formatted. They don't rule out a panic, or say how long a command takes.
 
-**Checked on every run:** before a limit is printed, the real C code has to overflow the named step at
-that count, and no step at the count before. If there's no limit, it has to overflow none at the
-counter's last count. A table with an operand of 0, a rate of 0 or a counter of more than 64 bits
-stops the program.
+**Checked on every run:** before a limit is printed, the real C code has to wrap at the named step at
+that count, and at no step at the count before. If there's no limit, it has to wrap at none at the
+counter's last count. A step that's shown "at" a count is checked in the same way, with the steps after
+it left off. A count that's shown as "would at" isn't checked. For these and for `compare`, each step as
+far as the first wrap has to give just what the description does. It's proved that an analysis makes
+these checks, and that they never refuse C code which matches the description.
 
-**Only tested:** the C module and its glue, spotting a wrapped step in the C code's results,
-`compare`'s verdicts, that ratios are in lowest terms, that the loss bound is as low as it can be for
-one division, reading counts, and all the wording, including how a time is split into units.
+A table with an operand of 0, a rate of 0 or a counter of more than 64 bits stops the program.
+
+**Only tested:**
+- The C module and its glue, including that they match the description at other counts, and after a
+  wrap.
+- That the loss bound is as low as it can be for one division. The proof would allow any higher one.
+- Reading counts, finding a recipe by its name, printing one line for each count, and the exit codes'
+  numbers.
+- The wording of the tables and sentences, and that each figure is put in its right place. For
+  generated recipes, what `limits`, `explain` and `compare` print about overflows, times and verdicts is
+  compared with a search of every count.
