@@ -24,3 +24,23 @@ stop() { echo "$1"; exit 1; }
 row bare_width 32 '100, 1' '{CONV_MUL, 10, 32}' | build_with_rows || stop "$(cat build_log)"
 ./rescale explain bare_width > out
 grep -q '^No count overflows' out || stop "a limit that the old module doesn't have: $(cat out)"
+
+# Whatever a step holds, the old answers that are shown are those of the old module, built by itself.
+# The operations and widths go past the ones that have names, and the operands fill every size.
+number=0
+for operation in CONV_MUL CONV_DIV 2; do
+  for width in CONV_U8 CONV_U16 CONV_U32 CONV_U64 4 8 16 32 64; do
+    for operand in 3 259 65539 4294967299u 18446744073709551613u; do
+      number=$((number + 1))
+      row "added_$number" 64 '1, 1' "{$operation, $operand, $width}"
+    done
+  done
+done | build_with_rows || stop "$(cat build_log)"
+
+${CC:-cc} -Ilegacy legacy/convert.c "$project/test/old_answers.c" -o old_answers
+counts='1 1000 4294967297 18446744073709551615'
+for recipe in $(cut -d'"' -f2 rows); do
+  ./old_answers "$recipe" $counts > expected
+  ./rescale compare "$recipe" $counts | awk 'NR > 1 { print $2 }' | tr -d , > out
+  cmp -s expected out || stop "these aren't the old module's answers: $(grep "\"$recipe\"" rows)"
+done
