@@ -25,6 +25,7 @@
 
 ## Other rules
 - A step stores its result in a variable of 8, 16, 32 or 64 bits, so a division can overflow too.
+  A width in the tables that isn't one of those four names is 64 bits, as it is in the old code.
 - A step that overflows counts as trouble, even in the odd case where the answer survives it.
 - If a step of the C code, up to the first that wraps, gives a result that's neither right nor wrapped,
   that isn't called an overflow. The command stops with exit code 3.

@@ -4,16 +4,25 @@
 #include "convert.h"
 #include "stet.h"
 
-static const Width stet_widths[] = {
-    [CONV_U8] = Width_uint8, [CONV_U16] = Width_uint16, [CONV_U32] = Width_uint32, [CONV_U64] = Width_uint64};
 static const enum conv_width old_widths[] = {
     [Width_uint8] = CONV_U8, [Width_uint16] = CONV_U16, [Width_uint32] = CONV_U32, [Width_uint64] = CONV_U64};
+
+// A C enum can hold any number. The old module keeps all 64 bits for one that has no name.
+static Width from_old_width(enum conv_width width) {
+  switch (width) {
+    case CONV_U8: return Width_uint8;
+    case CONV_U16: return Width_uint16;
+    case CONV_U32: return Width_uint32;
+    case CONV_U64: break;
+  }
+  return Width_uint64;
+}
 
 static Step from_old_step(struct conv_step step) {
   return (Step){
       .operation = step.op == CONV_MUL ? Operation_multiply : Operation_divide,
       .operand = step.operand,
-      .width = stet_widths[step.width],
+      .width = from_old_width(step.width),
   };
 }
 
