@@ -44,3 +44,8 @@ for recipe in $(cut -d'"' -f2 rows); do
   ./rescale compare "$recipe" $counts | awk 'NR > 1 { print $2 }' | tr -d , > out
   cmp -s expected out || stop "these aren't the old module's answers: $(grep "\"$recipe\"" rows)"
 done
+
+# C would drop the fraction, and the counter would seem slower than it is.
+if row bios_tick 32 '18.2, 1' 'MUL(55, U32)' | build_with_rows; then
+  stop "18.2 Hz was accepted: $(./rescale explain bios_tick)"
+fi
