@@ -49,3 +49,16 @@ done
 if row bios_tick 32 '18.2, 1' 'MUL(55, U32)' | build_with_rows; then
   stop "18.2 Hz was accepted: $(./rescale explain bios_tick)"
 fi
+
+# No number in a recipe may lose a fraction unseen. A whole number is fine however it's written.
+expect_refused() {
+  if row fraction "$@" | build_with_rows; then stop "a fraction was accepted: $(cat rows)"; fi
+  grep -q conversion build_log || stop "the build failed for another reason: $(cat build_log)"
+}
+
+expect_refused 31.5 '100, 1' 'MUL(10, U32)'
+expect_refused 32 '1, 2.5' 'MUL(10, U32)'
+expect_refused 32 '100, 1' 'MUL(4.73, U32)'
+expect_refused 32 '100, 1' 'DIV(14318180 / 12.0, U32)'
+row whole 32 '2.4e9, 1' 'MUL(1e9, U64)' | build_with_rows || stop "$(cat build_log)"
+[ "$(./rescale convert whole 3)" = 3000000000 ]
