@@ -6,6 +6,7 @@ instead, and finds the first count at which each old conversion goes wrong.
 
 To build it, with a C compiler at hand, run `stet build -o tmp/rescale`. The program needs the folder
 rescale.foreign beside it. To add a recipe, add it to the tables in legacy/convert.c and build again.
+Its numbers have to be whole, or the build fails. Write a rate of 18.2 Hz as 182 counts in 10 seconds.
 
 ## Converting
 `rescale list` shows each recipe's old steps, and the ratio that they reduce to. `convert` prints a

@@ -1,6 +1,7 @@
 // The C side of legacy.stet. It only translates types: the tables and the arithmetic are in legacy/.
+// The tables hold whole numbers. C would cut a rate of 18.2 to 18 unseen, so the build refuses that.
 // files: legacy
-// cc: -Ilegacy legacy/convert.c
+// cc: -Werror=float-conversion -Ilegacy legacy/convert.c
 #include "convert.h"
 #include "stet.h"
 

@@ -45,17 +45,13 @@ for recipe in $(cut -d'"' -f2 rows); do
   cmp -s expected out || stop "these aren't the old module's answers: $(grep "\"$recipe\"" rows)"
 done
 
-# C would drop the fraction, and the counter would seem slower than it is.
-if row bios_tick 32 '18.2, 1' 'MUL(55, U32)' | build_with_rows; then
-  stop "18.2 Hz was accepted: $(./rescale explain bios_tick)"
-fi
-
 # No number in a recipe may lose a fraction unseen. A whole number is fine however it's written.
 expect_refused() {
   if row fraction "$@" | build_with_rows; then stop "a fraction was accepted: $(cat rows)"; fi
   grep -q conversion build_log || stop "the build failed for another reason: $(cat build_log)"
 }
 
+expect_refused 32 '18.2, 1' 'MUL(55, U32)'
 expect_refused 31.5 '100, 1' 'MUL(10, U32)'
 expect_refused 32 '1, 2.5' 'MUL(10, U32)'
 expect_refused 32 '100, 1' 'MUL(4.73, U32)'
