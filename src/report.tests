@@ -22,6 +22,13 @@ test "a first loss that comes late" {
     == "Early division loses at most 9 ms. The first short answer is at count 1,000."
 }
 
+test "a recipe that's scaled up to keep its precision is good to its end" {
+  set_time_limit(120s)
+  recipe = recipe_of([times(1000), over(3), times(7), over(1000)], 32)
+  row = limits_table([(recipe, analyze(recipe))]).lines()[1].words().list().join(" ")
+  expect row == "sample 4,294,967,295 136y 36d rollover never - at most 1 ms"
+}
+
 test "a search that gave up isn't reported as finding nothing" {
   set_time_limit(120s)
   recipe = recipe_of([times((1 << 32) + 1), over(1 << 32), times(2)], 32)
