@@ -8,7 +8,7 @@ import ./confirm { is_as_described, is_confirmed }
 import ./first_loss { FirstLoss }
 import ./loss { shortfall }
 import ./overflow { Limit }
-import ./ratios { divisors, multipliers }
+import ./ratios { Ratio, divisors, multipliers }
 import ./recipes { Positive, Recipe, largest }
 import ./running_time { RunningTime, allows_no_more, time_to }
 
@@ -180,8 +180,11 @@ fn work_out(recipe: Recipe) -> Analysis {
     :nowhere => result.trouble is :overflow | :rollover
   }
 
-  // Giving up at once would meet the other claims.
-  claim if result.trouble == :unknown { result.last_good >= 1_000_000 }
+  // Giving up at once, or on a simple ratio, would meet the other claims.
+  claim if result.trouble == :unknown {
+    1_000_000 <= result.last_good < Ratio.of_steps(recipe.steps).denominator.value()
+  }
+
   claim (result.trouble == :rollover) == (result.last_good + 1 == 1 << recipe.counter_bits)
 
   claim every count: u64 {

@@ -28,6 +28,9 @@ pub fn search(steps: [Step], last_count: u64, tries: Size = default_tries) -> Fi
   claim result.last_good(last_count) <= last_count
   claim if result is :at(count) { count <= last_count and shortfall(steps, count) > 0 }
   claim if result is :unknown_after(count) { tries <= count and (count < last_count or tries == 0) }
+
+  // With the claim above, it never gives up on a ratio whose denominator is `tries` or less.
+  claim if result is :unknown_after(count) { count < Ratio.of_steps(steps).denominator.value() }
   claim every count: u64 {
     if count <= result.last_good(last_count) { shortfall(steps, count) == 0 }
   }
