@@ -34,8 +34,8 @@
   rounded up. A year is 365.25 days.
 - With several divisions, the loss bound may be more than any count really loses.
 - The search for the first short answer gives up after a million tries, and then says how far it got,
-  with "not searched" in `limits`. No recipe in the tables comes close. Overflow limits are worked
-  out directly, and need no search.
+  with "not searched" in `limits`. That can only happen if the ratio's denominator is above a million.
+  No recipe in the tables comes close. Overflow limits are worked out directly, and need no search.
 - `convert` takes any 64-bit count, since software may have extended the counter. `compare` refuses
   one that the counter can't hold.
 - `convert` carries on after an overflow, but stops at the first line that isn't a count, even a blank

@@ -79,7 +79,7 @@ output that couldn't be written, and 3 if the C code didn't do what was worked o
 - While no step overflows, early division loses no more than the bound.
 - Every old answer is right as far as "good up to", and the next count has the trouble that's named.
   The first short answer, where one is given, is that next count. "Not searched" names no trouble, and
-  is never said before a million counts.
+  is never said before a million counts, or of a ratio whose denominator is a million or less.
 - A counter that starts at 0 and keeps to its rate can't reach its trouble, its limit or its rollover
   before the time that's given for it is up. That's the time as it's spelled, such as "49d 17h". It's
   at most 4% below the true time in whole nanoseconds.

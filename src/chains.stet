@@ -77,6 +77,12 @@ pub proof fn never_falls(steps: [Step], lower: u64, higher: u64) {
   claim unwrapped(steps, lower) <= unwrapped(steps, higher)
 }
 
+// Converting a count in two parts drops at least as much as converting it whole.
+pub proof fn parts_give_no_more(steps: [Step], first: u64, second: u64) {
+  require first + second <= u64.max_value()
+  claim unwrapped(steps, first) + unwrapped(steps, second) <= unwrapped(steps, first + second)
+}
+
 // Works out the steps' result with no wrapping.
 pub fn run_unwrapped(steps: [Step], count: u64) -> Nat {
   claim result.value() == unwrapped(steps, count)

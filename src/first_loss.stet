@@ -37,17 +37,28 @@ pub fn search(steps: [Step], last_count: u64, tries: Size = default_tries) -> Fi
 
   if loss.bound(steps).is_zero() { return :nowhere }
 
+  // The exact result is a whole number at the denominator, so any loss shows by then.
   ratio = Ratio.of_steps(steps)
+  last_needed = min(ratio.denominator.to_u64() else last_count, last_count)
+  prove every count: u64 {
+    if count <= last_count and is_never_short(steps, last_needed) { shortfall(steps, count) == 0 }
+  } by {
+    if last_needed < last_count and is_never_short(steps, last_needed) {
+      prove last_needed * multipliers(steps) == ratio.numerator.value() * divisors(steps)
+      no_later_loss(steps, last_needed, ratio.numerator.value(), count)
+    }
+  }
+
   var next: Positive = 1
   for tried in 0..tries {
-    invariant tried < next and (tried == 0 or next <= last_count)
+    invariant tried < next and (tried == 0 or next <= last_needed)
 
     // Every count that's been tried or skipped has the right answer.
     invariant every count: u64 {
       if count < next { shortfall(steps, count) == 0 }
     }
 
-    if next > last_count { return :nowhere }
+    if next > last_needed { return :nowhere }
 
     // No answer from here on is lower than this one, so none is short until the exact one passes
     // it.
@@ -60,11 +71,35 @@ pub fn search(steps: [Step], last_count: u64, tries: Size = default_tries) -> Fi
 
     some(later) = passed_at.to_u64() else return :nowhere
     if later <= next { return :at(next) }
-    if later > last_count { return :nowhere }
+    if later > last_needed { return :nowhere }
     next = later
   }
 
   :unknown_after(next - 1)
+}
+
+spec fn is_never_short(steps: [Step], last: u64) -> Bool {
+  every count: u64 {
+    if count <= last { shortfall(steps, count) == 0 }
+  }
+}
+
+// If each `period` counts add exactly `gain` to the exact result, and no answer is short in the
+// first period, they add at least as much to the old one. So no later answer is short.
+proof fn no_later_loss(steps: [Step], period: u64, gain: Int, count: u64) {
+  require period > 0, period * multipliers(steps) == gain * divisors(steps)
+  require is_never_short(steps, period)
+  claim shortfall(steps, count) == 0
+  decreases count
+
+  if count > period {
+    no_later_loss(steps, period, gain, count - period)
+    chains.parts_give_no_more(steps, count - period, period)
+    loss.never_gains(steps, count)
+    prove unwrapped(steps, period) == gain
+    prove count * multipliers(steps) / divisors(steps)
+      == (count - period) * multipliers(steps) / divisors(steps) + gain
+  }
 }
 
 // The lowest count whose exact result, rounded down, is more than `answer`.

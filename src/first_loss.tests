@@ -16,6 +16,11 @@ test "a loss that's beyond every count isn't found" {
   expect search([over(1 << 63), over(8), times(2)], any_count) == :nowhere
 }
 
+test "the search goes as far as the ratio's denominator, and no further" {
+  expect search([over(4), times(2)], any_count) == :at(2)
+  expect search([times(1000), over(3), times(7), over(1000)], any_count, tries: 3) == :nowhere
+}
+
 test "a search that gives up says how far it got" {
   trimmed = [times(1001), over(1000), times(10)]
   expect search(trimmed, any_count) == :at(100)

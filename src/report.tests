@@ -23,7 +23,6 @@ test "a first loss that comes late" {
 }
 
 test "a recipe that's scaled up to keep its precision is good to its end" {
-  set_time_limit(120s)
   recipe = recipe_of([times(1000), over(3), times(7), over(1000)], 32)
   row = limits_table([(recipe, analyze(recipe))]).lines()[1].words().list().join(" ")
   expect row == "sample 4,294,967,295 136y 36d rollover never - at most 1 ms"
