@@ -44,7 +44,6 @@ pub fn search(steps: [Step], last_count: u64, tries: Size = default_tries) -> Fi
     if count <= last_count and is_never_short(steps, last_needed) { shortfall(steps, count) == 0 }
   } by {
     if last_needed < last_count and is_never_short(steps, last_needed) {
-      prove last_needed * multipliers(steps) == ratio.numerator.value() * divisors(steps)
       no_later_loss(steps, last_needed, ratio.numerator.value(), count)
     }
   }
@@ -97,8 +96,6 @@ proof fn no_later_loss(steps: [Step], period: u64, gain: Int, count: u64) {
     chains.parts_give_no_more(steps, count - period, period)
     loss.never_gains(steps, count)
     prove unwrapped(steps, period) == gain
-    prove count * multipliers(steps) / divisors(steps)
-      == (count - period) * multipliers(steps) / divisors(steps) + gain
   }
 }
 
