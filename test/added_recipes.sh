@@ -58,3 +58,16 @@ expect_refused 32 '100, 1' 'MUL(4.73, U32)'
 expect_refused 32 '100, 1' 'DIV(14318180 / 12.0, U32)'
 row whole 32 '2.4e9, 1' 'MUL(1e9, U64)' | build_with_rows || stop "$(cat build_log)"
 [ "$(./rescale convert whole 3)" = 3000000000 ]
+
+# A recipe that means nothing stops the program before it prints anything.
+expect_stopped() {
+  row broken "$@" | build_with_rows || stop "$(cat build_log)"
+  code=0
+  ./rescale list > out 2> errors || code=$?
+  [ "$code" = 101 ] && [ ! -s out ] || stop "expected exit code 101, but got $code: $(cat rows)"
+}
+
+expect_stopped 32 '100, 1' 'DIV(0, U32)'
+expect_stopped 32 '0, 1' 'MUL(10, U32)'
+expect_stopped 32 '100, 0' 'MUL(10, U32)'
+expect_stopped 65 '100, 1' 'MUL(10, U32)'
