@@ -10,6 +10,10 @@
   neither it nor an earlier step does. A *later* step may, as with steps 1 and 3 of `audio_ns`.
 - **What is "exact"?** The ratio that the recipe's own constants spell out. If a constant is itself
   a rough value for the hardware, the new answer is as rough.
+- **May the search for the first short answer give up?** The spec wants the first count that goes
+  wrong. For `*1000000037 /1000000000 *10` that's 2,702,703, but `limits` says "good up to 1,000,000"
+  and "not searched". What it says is safe, and no recipe in the tables is affected. More tries would
+  cost time, and some recipes would still need a cleverer search.
 
 ## Rules that must always hold
 1. A new answer is the exact result, rounded as I asked, or else it says that it overflowed. It never
@@ -32,11 +36,14 @@
 - A running time starts from a count of 0, at the counter's fastest rate. It ends at the last count
   before the trouble, since the first count may come at once. It's cut down to two units, and never
   rounded up. A year is 365.25 days.
-- With several divisions, the loss bound may be more than any count really loses.
+- The loss bound may be more than any count really loses, if there are several divisions, or if the
+  counter or the limit stops short of the worst count. It can be above 0 when no answer is short.
+- If two recipes share a name, a command that names it takes the first. Only a test refuses that.
 - The search for the first short answer gives up after a million tries, and then says how far it got,
   with "not searched" in `limits`. That can only happen if the ratio's denominator is above a million.
   No recipe in the tables comes close. Overflow limits are worked out directly, and need no search.
 - `convert` takes any 64-bit count, since software may have extended the counter. `compare` refuses
   one that the counter can't hold.
 - `convert` carries on after an overflow, but stops at the first line that isn't a count, even a blank
-  one. Spaces around a count are ignored.
+  one. Spaces around a count are ignored on standard input, but not in an argument. A count is plain
+  digits, without the commas that the reports print.

@@ -36,8 +36,8 @@ line for each count that it's given, or else for each line of standard input.
     rain_ml              138  23m       overflow                        139  23m        nothing
 
 Every old answer is right as far as "good up to", and "then" says what happens at the next count.
-"Overflows at" is the recipe's limit. "Division loses" is how far an old answer below the limit can
-be from the exact one, rounded down.
+"Overflows at" is the recipe's limit. "Division loses" is a bound on how far an old answer below the
+limit is from the exact one, rounded down. The real loss may be less.
 
 `explain` goes through one recipe's steps, and `compare` tries counts of your choice.
 
@@ -62,7 +62,8 @@ be from the exact one, rounded down.
       450    1,000 mL  1,000 mL  right
 
 The exit code is 1 if `convert` reported an overflow or `compare` found trouble, 2 for bad input or
-output that couldn't be written, and 3 if the C code didn't do what was worked out for it.
+output that couldn't be written, and 3 if the C code didn't do what was worked out for it. If a
+pipe's reader stops early, as `head` does, `convert` ends quietly with 141.
 
 ## How sure it is
 **Proved,** for any chain of steps and any count:
@@ -82,7 +83,7 @@ output that couldn't be written, and 3 if the C code didn't do what was worked o
   is never said before a million counts, or of a ratio whose denominator is a million or less.
 - A counter that starts at 0 and keeps to its rate can't reach its trouble, its limit or its rollover
   before the time that's given for it is up. That's the time as it's spelled, such as "49d 17h". It's
-  at most 4% below the true time in whole nanoseconds.
+  at most 4% below the time to the count before, in whole nanoseconds.
 - `compare` names the first step that overflows, if any does. Otherwise it says "right" exactly when the
   C code's answer is the exact one, rounded down, and else gives the difference.
 - If they run to their end, `convert` reports trouble exactly when an answer overflowed, and `compare`
@@ -90,24 +91,28 @@ output that couldn't be written, and 3 if the C code didn't do what was worked o
 
 **Where the proofs stop.** What's proved about the old code is proved of a description of unsigned
 arithmetic, in src/chains.stet, and not of the C itself. The proofs start from the recipe that the glue
-hands over, and the count that was read. Except for a time and an answer's line, they end before the
-numbers are formatted. They don't rule out a panic, or say how long a command takes.
+hands over, and the count that's passed to the arithmetic. Except for a time and an answer's line, they
+end before the numbers are formatted. They don't rule out a panic, or say how long a command takes.
 
 **Checked on every run:** before a limit is printed, the real C code has to wrap at the named step at
 that count, and at no step at the count before. If there's no limit, it has to wrap at none at the
 counter's last count. A step that's shown "at" a count is checked in the same way, with the steps after
 it left off. A count that's shown as "would at" isn't checked. For these and for `compare`, each step as
 far as the first wrap has to give just what the description does. It's proved that an analysis makes
-these checks, and that they never refuse C code which matches the description.
+these checks, and that they never refuse C code which matches the description. They run the
+steps that the glue hands over, so they can't see a slip in the glue.
 
-A table with an operand of 0, a rate of 0 or a counter of more than 64 bits stops the program.
+A table with an operand of 0, a rate of 0 or a counter of more than 64 bits stops the program, with
+exit code 101.
 
 **Only tested:**
 - The C module and its glue, including that they match the description at other counts, and after a
-  wrap.
-- That the loss bound is as low as it can be for one division. The proof would allow any higher one.
-- Reading counts, finding a recipe by its name, printing one line for each count, and the exit codes'
-  numbers.
+  wrap. For added steps of every kind and size, the old answers are compared with those of the module
+  built by itself.
+- That the loss bound is as low as it can be for one division, if the counts go high enough. The proof
+  would allow any higher one.
+- Reading counts, finding a recipe by its name, passing those on unchanged, printing one line for each
+  count, and the exit codes' numbers.
 - The wording of the tables and sentences, and that each figure is put in its right place. For
   generated recipes, what `limits`, `explain` and `compare` print about overflows, times and verdicts is
   compared with a search of every count.
