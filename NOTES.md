@@ -1,19 +1,17 @@
 # Notes
 
 ## Open questions about the spec
-- **Which counts are "stated limits"?** The spec wants to know where *each* step first overflows, and
-  also that the count before a limit overflows *no* step. Both can't hold of every step, since one
-  of them goes first. So a recipe has one limit, the lowest of its steps' counts, and that is
-  confirmed on both sides. The other steps' counts are shown beside it. Where an earlier step has
-  wrapped by then, the count is worded as "would overflow", once the earlier steps are widened. A
-  step that's shown as overflowing "at" a count is the first to overflow there, and at the count before,
-  neither it nor an earlier step does. A *later* step may, as with steps 1 and 3 of `audio_ns`.
-- **What is "exact"?** The ratio that the recipe's own constants spell out. If a constant is itself
-  a rough value for the hardware, the new answer is as rough.
-- **May the search for the first short answer give up?** The spec wants the first count that goes
-  wrong. For `*1000000037 /1000000000 *10` that's 2,702,703, but `limits` says "good up to 1,000,000"
-  and "not searched". What it says is safe, and no recipe in the tables is affected. More tries would
-  cost time, and some recipes would still need a cleverer search.
+None. The owner has settled the three that there were:
+- **A recipe has one confirmed limit,** the lowest of its steps' counts. The other steps' counts are
+  shown beside it. Where an earlier step has wrapped by then, the count is worded as "would overflow",
+  once the earlier steps are widened. A step that's shown as overflowing "at" a count is the first to
+  overflow there, and at the count before, neither it nor an earlier step does. A *later* step may, as
+  with steps 1 and 3 of `audio_ns`.
+- **"Exact" means the ratio that the recipe's own constants spell out.** If a constant is itself a
+  rough value for the hardware, the new answer is as rough.
+- **The search for the first short answer may give up, if it says so.** For
+  `*1000000037 /1000000000 *10` that answer is at 2,702,703, but `limits` says "good up to 1,000,000"
+  and "not searched".
 
 ## Rules that must always hold
 1. A new answer is the exact result, rounded as I asked, or else it says that it overflowed. It never
@@ -26,6 +24,11 @@
    count.
 6. I'm never told that a counter can run for longer than it can.
 7. `compare` never calls a wrong answer right, and blames only the first step that really overflows.
+8. A recipe from my file gives just the answers that it would give from the old tables. No number in it
+   is ever cut or rounded.
+9. A mend never changes what `convert` answers.
+10. If `check` says "ok", no step overflows and the counter doesn't roll over before my time is up. If it
+    says plain "ok", every old answer in that time is right too.
 
 ## Other rules
 - A step stores its result in a variable of 8, 16, 32 or 64 bits, so a division can overflow too.
@@ -38,7 +41,8 @@
   rounded up. A year is 365.25 days.
 - The loss bound may be more than any count really loses, if there are several divisions, or if the
   counter or the limit stops short of the worst count. It can be above 0 when no answer is short.
-- If two recipes share a name, a command that names it takes the first. Only a test refuses that.
+- If two recipes in the old tables share a name, a command that names it takes the first. Only a test
+  refuses that.
 - The search for the first short answer gives up after a million tries, and then says how far it got,
   with "not searched" in `limits`. That can only happen if the ratio's denominator is above a million.
   No recipe in the tables comes close. Overflow limits are worked out directly, and need no search.
@@ -47,3 +51,14 @@
 - `convert` carries on after an overflow, but stops at the first line that isn't a count, even a blank
   one. Spaces around a count are ignored on standard input, but not in an argument. A count is plain
   digits, without the commas that the reports print.
+- One bad line refuses a whole recipe file, whatever the command. Of two `--recipes`, the last is used.
+- A recipe's line has to be UTF-8, but a comment needn't be, and may be indented. A byte order mark is
+  ignored. Tabs count as spaces, and steps may have more than one space between their words.
+- A number in a recipe file is plain decimal digits, even if it begins with 0. A decimal rate has a digit
+  on each side of its point, and every zero counts toward its 19 digits.
+- A mend has to keep the built-in recipe's unit and reduced ratio. It may change what's counted, the
+  counter's bits and the rate, and the reports then go by the mend's.
+- `check` compares times exactly, so a recipe can last for longer than the time that `limits` prints.
+  Past the count where the search gave up, it gives the loss bound, and never plain "ok".
+- A TIME uses each unit at most once, and its numbers may be of any size, as in "1h 90m". A number that
+  has commas needs them just where a report puts them, so "1,5d" is refused.
