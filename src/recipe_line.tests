@@ -1,0 +1,123 @@
+import ./samples { over, times }
+
+const most = u64.max_value()
+
+fn with_field(at: Size, field: Str) -> Text {
+  var fields: List<Text> = ["a", "tick", "ms", "32", "100", "*10 (u32)"]
+  fields[at] = field
+  fields.join(";")
+}
+
+fn rate_of(field: Str) -> Rate { parse(with_field(4, field)).rate }
+
+fn steps_in(field: Str) -> List<Step> { parse(with_field(5, field)).steps }
+
+test "each field is read, without the spaces around it" {
+  expect parse("  Dose_2 ;pump #2, small;\tµL ; 24 ; 1000/60 ; /3 (u8)   *125 (u16)  ") == Recipe {
+    name: "Dose_2",
+    source: "pump #2, small",
+    unit: "µL",
+    counter_bits: 24,
+    rate: Rate { counts: 1000, seconds: 60 },
+    steps: [over(3, :uint8), times(125, :uint16)],
+  }
+}
+
+test "a line has six fields, and none is empty" {
+  expect parse("a; tick; ms; 32; 100") fails Problem.field_count(5)
+  expect parse("a; tick; ms; 32; 100; *10 (u32);") fails Problem.field_count(7)
+  expect parse("; tick; ms; 32; 100; *10 (u32)") fails Problem.empty_field(1)
+  expect parse(with_field(each(0..6), each("", "  "))) fails Problem.empty_field(_)
+}
+
+expect parse(concat(["a; tick; ", [0xb5], "s; 32; 100; *10 (u32)"])) fails Problem.not_utf8
+
+test "a name is ASCII letters, digits and underscores" {
+  expect parse(with_field(0, each("a b", "a-b", "é", "a.b"))) fails Problem.bad_name
+}
+
+test "bits are 1 to 64" {
+  expect parse(with_field(3, "1")).counter_bits == 1
+  expect parse(with_field(3, "64")).counter_bits == 64
+  bits = each("0", "65", "+8", "-8", "31.5", "4294967328", "18446744073709551648")
+  expect parse(with_field(3, bits)) fails Problem.bad_bits
+}
+
+test "a rate is taken exactly" {
+  expect rate_of("18.2") == Rate { counts: 182, seconds: 10 }
+  expect rate_of("0.05") == Rate { counts: 5, seconds: 100 }
+  expect rate_of("2.0") == Rate { counts: 20, seconds: 10 }
+  expect rate_of("0.000000000000000001") == Rate { counts: 1, seconds: 1_000_000_000_000_000_000 }
+  expect rate_of("999999999999999999.9") == Rate { counts: 9_999_999_999_999_999_999, seconds: 10 }
+  expect rate_of("18446744073709551615") == Rate { counts: most, seconds: 1 }
+  expect rate_of("1/18446744073709551615") == Rate { counts: 1, seconds: most }
+}
+
+test "a rate that's zero, too long or misspelled is refused" {
+  field = each(
+    "0",
+    "0.0",
+    "0/5",
+    "5/0",
+    "18446744073709551616",
+    "18446744073709551616/2",
+    "2/18446744073709551616",
+    "100.00000000000000001",
+    "0.0000000000000000001",
+    ".5",
+    "5.",
+    "1.2.3",
+    "1/2/3",
+    "1.5/2",
+    "1/",
+    "/2",
+    "-1",
+    "+1",
+    "1.-5",
+    "1e3",
+    "1,000",
+  )
+  expect rate_of(field) fails Problem.bad_rate
+}
+
+test "there are at most 32 steps" {
+  expect steps_in("/18446744073709551615 (u64) ".repeat(32)) == List.filled(32, over(most))
+  expect steps_in("*1 (u8) ".repeat(33)) fails Problem.too_many_steps
+}
+
+test "a step that list wouldn't print is refused, by its number" {
+  step = each(
+    "/0 (u32)",
+    "*0 (u32)",
+    "*18446744073709551616 (u64)",
+    "*4.73 (u32)",
+    "*1,000 (u32)",
+    "*-1 (u32)",
+    "*+1 (u32)",
+    "+1 (u32)",
+    "10 (u32)",
+    "×10 (u32)",
+    "* 10 (u32)",
+    "* (u32)",
+    "*10",
+    "*10(u32)",
+    "*10 u32",
+    "*10 (u24)",
+    "*10 (U32)",
+    "(u32)",
+    "# a comment",
+  )
+  expect steps_in("*1 (u8) {step}") fails Problem.bad_step(2)
+}
+
+type SomeSteps = List<Step> where 1 <= it.size <= 32
+
+test "any recipe is read back as it was written" (bits: Bits, rate: Rate, steps: SomeSteps) {
+  line = "a; tick; ms; {bits}; {rate.counts}/{rate.seconds}; {recipes.chain_text(steps)}"
+  expect parse(line)
+    == Recipe { name: "a", source: "tick", unit: "ms", counter_bits: bits, rate, steps }
+}
+
+test "any field is read or refused, with no panic" (at: u8, field: Text) {
+  _ = parse(with_field(at % 6, field)) catch _ {}
+}
