@@ -1,0 +1,79 @@
+// The recipes that a command can use: the built-in ones, and a team's own from a file.
+
+import ./ratios { Ratio }
+import ./recipe_line
+import ./recipes { Recipe }
+
+// `own` is by name, in the file's order. One that has a built-in recipe's name is a mend.
+pub type Catalog { built_in: List<Recipe>, own: Map<Text, Recipe> }
+
+pub type Problem =
+  | malformed(recipe_line.Problem)
+  | repeated_name(Text)
+  | other_unit(mend: Text, original: Text)
+  | other_ratio(mend: Ratio, original: Ratio)
+
+pub Problem is Shown {
+  fn text(self) -> LogLine {
+    match self {
+      :malformed(problem) => "{problem}"
+      :repeated_name(name) => "the name {name} is already used earlier in the file"
+      :other_unit(mend, original) =>
+        "a mend has to keep the built-in recipe's unit, which is {original} and not {mend}"
+      :other_ratio(mend, original) =>
+        "a mend has to keep the built-in recipe's ratio, which is {original} and not {mend}"
+    }
+  }
+}
+
+pub data BadLine { number: Int, problem: Problem }
+
+pub BadLine is Shown {
+  fn text(self) -> LogLine { "line {@number} of the recipe file: {@problem}" }
+}
+
+// Fails at the first bad line. Lines are split as bytes, so that a comment needn't be UTF-8.
+pub fn Catalog.read(take built_in: List<Recipe>, file: [u8]) -> Catalog {
+  var catalog = Catalog { built_in, own: Map() }, number = 0
+  contents = file.strip_prefix("\u{feff}") else file
+  for untrimmed in contents.split('\n') {
+    number += 1
+    line = untrimmed.trim()
+    if line.is_empty() or line.starts_with("#") { continue }
+    recipe = recipe_line.parse(line) catch e { fail BadLine { number, problem: :malformed(e) } }
+    catalog.add(recipe) catch problem { fail BadLine { number, problem } }
+  }
+
+  catalog
+}
+
+fn Catalog.add(edit self, take recipe: Recipe) {
+  if @own.has(recipe.name) { fail Problem.repeated_name(recipe.name) }
+  for original in @built_in {
+    if original.name == recipe.name { check_mend(recipe, original) }
+  }
+
+  @own[recipe.name] = recipe
+}
+
+fn check_mend(mend: Recipe, original: Recipe) {
+  if mend.unit != original.unit { fail Problem.other_unit(mend.unit, original.unit) }
+  ratio = Ratio.of_steps(mend.steps)
+  original_ratio = Ratio.of_steps(original.steps)
+  if ratio != original_ratio { fail Problem.other_ratio(ratio, original_ratio) }
+}
+
+pub fn Catalog.find(self, name: Str) -> Recipe? {
+  @own.get(name) else @built_in.first_where(recipe => recipe.name == name)
+}
+
+// The built-in recipes, with any mends in their places, and then the file's other recipes.
+pub fn Catalog.all(self) -> List<Recipe> {
+  var all = List<Recipe>()
+  for original in @built_in { all.push(@own.get(original.name) else original) }
+  for name, recipe in @own {
+    if not @built_in.any(original => original.name == name) { all.push(recipe) }
+  }
+
+  all
+}
