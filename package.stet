@@ -1,7 +1,8 @@
 stet 55 sha384:26ddffcae810c9e652173bd82c143449b901fbec22662ef3d37be99e9c436ea6b13803723d2f2c6d0cbd96cded67af8a
 
-// The program reaches no file, host or other program.
+// The program reaches no host or other program, and no file but the one that --recipes names.
 limits src/main.stet
+  may read $--recipes
   may run nothing
 
 foreign src/legacy sandboxed

@@ -1,6 +1,7 @@
 import cli
 import io
 import ./analysis { analyze, step_overflow }
+import ./catalog { Catalog }
 import ./comparison
 import ./confirm { Unconfirmed }
 import ./legacy { Legacy }
@@ -10,6 +11,11 @@ import ./report
 import ./scaling { Rounding, scale }
 
 // Converts raw counts exactly, and finds where the old conversions go wrong.
+data Options {
+  recipe_file: cli.File?,  // add the recipes and mends in this file
+  command: Command,
+}
+
 type Command =
   // list the recipes
   | list
@@ -29,7 +35,7 @@ data Conversion {
   bits: Bits = 64,          // how many bits a result has to fit in
 }
 
-Command is cli.Cli
+Options is cli.Cli { recipe_file as "--recipes FILE", command as "COMMAND" }
 Conversion is cli.Cli { round as "--round", bits as "--bits N" }
 
 type Refusal = unknown_recipe(Text) | bad_line(Int) | beyond_counter(count: u64, bits: Bits)
@@ -49,9 +55,8 @@ table Outcome | exit_code: u8 {
   trouble     | 1
 }
 
-fn find_recipe(name: Str) -> Recipe {
-  all = Legacy.recipes()
-  all.first_where(recipe => recipe.name == name) else fail Refusal.unknown_recipe(name)
+fn find_recipe(known: Catalog, name: Str) -> Recipe {
+  known.find(name) else fail Refusal.unknown_recipe(name)
 }
 
 // Passes on the counts that were given, or if there are none, one from each line of standard input.
@@ -117,24 +122,27 @@ fn explain(recipe: Recipe) {
   io.write_stdout(report.explanation(recipe, found, overflows, evidence))
 }
 
-fn run(command: Command) -> Outcome {
-  match command {
-    :list => io.write_stdout(report.recipe_table(Legacy.recipes()))
+fn run(options: Options) -> Outcome {
+  contents: List<u8> = if options.recipe_file is some(file) { io.read(file.path()) } else { [] }
+  known = Catalog.read(Legacy.recipes(), contents)
+  match options.command {
+    :list => io.write_stdout(report.recipe_table(known.all()))
     :limits => {
-      analyses = Legacy.recipes().map(recipe => (recipe, analyze(recipe)))
+      analyses = known.all().map(recipe => (recipe, analyze(recipe)))
       io.write_stdout(report.limits_table(analyses))
     }
-    :explain(name) => explain(find_recipe(name))
-    :compare(name, counts) => return compare(find_recipe(name), counts)
-    :convert(name, counts, conversion) => return convert(find_recipe(name), counts, conversion)
+    :explain(name) => explain(find_recipe(known, name))
+    :compare(name, counts) => return compare(find_recipe(known, name), counts)
+    :convert(name, counts, conversion) =>
+      return convert(find_recipe(known, name), counts, conversion)
   }
 
   :fine
 }
 
 fn main() -> u8 {
-  command = cli.read<Command>("rescale") catch e { return cli.report(e) }
-  outcome = run(command) catch e {
+  options = cli.read<Options>("rescale") catch e { return cli.report(e) }
+  outcome = run(options) catch e {
     return io.report(if e is Unconfirmed(_) { 3 } else { 2 }, "rescale: {e}")
   }
 

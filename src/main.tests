@@ -1,6 +1,6 @@
 // These tests run the real main, with the real C code, on a simulated machine.
 
-import server/scenarios { CommandResult, run_command }
+import server/scenarios { CommandResult, run_command, write_file }
 import ./recipes { Step }
 import ./samples { SmallChain, recipe_of, results, short_by, steps_of }
 
@@ -179,6 +179,147 @@ test "explain shows the last count if none overflows" with scenarios {
     """
   with_tool(() => {
     expect run_command("explain acpi_us") == CommandResult { stdout: "{expected}\n" }
+  })
+}
+
+const team_file = """
+  # Our conversions
+  bios_ms; BIOS tick; ms; 32; 18.2; *10000 (u32) /182 (u32)
+
+    dose_ul ;dosing pump;  uL ; 24 ; 1000/60 ; /3 (u32) *125 (u32)
+  rtc_ms; watch crystal, mended; ms; 32; 32768; *125 (u64) /4096 (u32)
+  """
+
+fn run_with_file(file: Str, command: Str, input: Str = "") -> CommandResult {
+  write_file("team.txt", file)
+  run_command("{command} --recipes team.txt", input: input)
+}
+
+test "limits covers a file's recipes, and a mend in its place" with scenarios {
+  expected = """
+    recipe        good up to  for       then                   overflows at  after      division loses
+    tick_ms      429,496,729  49d 17h   overflow                429,496,730  49d 17h    nothing
+    rtc_ms     4,294,967,295  1d 12h    rollover                      never  -          nothing
+    pit_us                 1  838ns     early division            4,294,968  3s 599ms   at most 999 us
+    acpi_us       16,777,215  4s 686ms  rollover                      never  -          nothing
+    video_us     386,547,056  1h 11m    overflow                386,547,057  1h 11m     nothing
+    audio_ns               0  0s        early division  885,443,715,538,059  584y 197d  at most 833 ns
+    cycle_ns  18,446,744,073  7s 686ms  overflow             18,446,744,074  7s 686ms   nothing
+    water_ml               0  0s        early division        1,932,735,600  99d 10h    at most 997 mL
+    fuel_ml                0  0s        early division           18,592,933  12d 21h    at most 17 mL
+    rain_ml              138  23m       overflow                        139  23m        nothing
+    bios_ms          429,496  6h 33m    overflow                    429,497  6h 33m     nothing
+    dose_ul                0  0s        early division                never  -          at most 83 uL
+    """
+  file = "{team_file}\n".replace("\n", each("\n", "  \r\n"))
+  with_tool(() => {
+    expect run_with_file(file, "limits") == CommandResult { stdout: "{expected}\n" }
+  })
+}
+
+test "explain takes a rate with a fraction exactly" with scenarios {
+  expected = """
+    bios_ms: BIOS tick. Each count is 5000/91 ms.
+    Its 32-bit counter rolls over after 7y 174d.
+
+    step  does          first overflows
+    1     *10000 (u32)  at 429,497
+    2     /182 (u32)    would at 78,168,405, if the steps before it were widened
+
+    The limit is 429,497, after 6h 33m. The C code confirms both sides:
+      count     old answer          exact  verdict
+    429,496  23,598,681 ms  23,598,681 ms  right
+    429,497          14 ms  23,598,736 ms  step 1 overflows
+
+    Early division loses nothing.
+    """
+  with_tool(() => {
+    expect run_with_file(team_file, "explain bios_ms") == CommandResult { stdout: "{expected}\n" }
+  })
+}
+
+test "convert takes a file's recipe" with scenarios {
+  file =
+    "trim_ns; trimmed 19.2 MHz timer; ns; 56; 19200000; *1000000037000 (u64) /19200000000 (u64)"
+  counts = "0\n1\n6\n19200000\n18446744073709551615\n"
+  with_tool(() => {
+    expect run_with_file(file, "convert trim_ns --round half-up", counts) == CommandResult {
+      exit_code: 1,
+      stdout: "0\n52\n313\n1000000037\noverflow: 960767956054118871992 needs 70 bits\n",
+    }
+  })
+}
+
+test "a mend changes what compare finds, but not what convert answers" with scenarios {
+  mend = "rtc_ms; narrower and slower; ms; 24; 1; *250 (u64) /8192 (u32)"
+  convert_counts = "convert rtc_ms 2048 4294968 18446744073709551615 --round half-up"
+  with_tool(() => {
+    expect run_command("compare rtc_ms 4294968").exit_code == 1
+    expect run_with_file(mend, "compare rtc_ms 4294968").exit_code == 0
+    expect run_with_file(mend, convert_counts) == run_command(convert_counts)
+  })
+}
+
+test "a bad mend refuses the file, even if it isn't used" with scenarios {
+  file = "# A slip in a mend\n\nrtc_ms; watch crystal; ms; 32; 32768; *1000 (u64) /32786 (u32)\n"
+  command = each("list", "limits", "explain tick_ms", "compare tick_ms 1", "convert tick_ms 1")
+  with_tool(() => {
+    expect run_with_file(file, command) == CommandResult {
+      exit_code: 2,
+      stderr: "rescale: line 3 of the recipe file: a mend has to keep the built-in recipe's ratio,"
+        + " which is 125/4096 and not 500/16393\n",
+    }
+  })
+}
+
+test "only the first bad line is reported" with scenarios {
+  file = """
+    a; tick; ms; 32; 100; *10 (u32)
+    b; tick; ms; 32; 100; *10 (u64)
+
+    a; tick; ms; 32; 100; *10 (u64)
+    c; tick; ms; 32; 100; /0 (u32)
+    """
+  with_tool(() => {
+    expect run_with_file(file, "list") == CommandResult {
+      exit_code: 2,
+      stderr: "rescale: line 4 of the recipe file: the name a is already used earlier in the file\n",
+    }
+  })
+}
+
+test "an unreadable file is refused by name" with scenarios {
+  with_tool(() => {
+    expect run_command("list --recipes gone.txt")
+      == CommandResult { exit_code: 2, stderr: "rescale: \"gone.txt\": no such file or folder\n" }
+  })
+}
+
+test "a file's limit isn't printed if the C code disagrees" with scenarios {
+  with_tool(() => {
+    Legacy.run.answer_next(3)
+    expect run_with_file(team_file, "explain bios_ms")
+      is CommandResult { exit_code: 3, stdout: "", .. }
+  })
+}
+
+test "a recipe gives the same answers from a file as from the tables" (
+  chain: SmallChain,
+  last: Step,
+  counter_bits: Bits,
+  rate: recipes.Rate,
+) with scenarios {
+  steps = steps_of(chain) + [last]
+  recipe = Recipe { ..recipe_of(steps, counter_bits), rate }
+  line = "sample; sample counter; ms; {counter_bits}; {rate.counts}/{rate.seconds}; "
+    + recipes.chain_text(steps)
+  with_tool(() => {
+    for command in ["list", "limits", "explain sample", "compare sample 1", "convert sample 999"] {
+      Legacy.recipes.answer_next([recipe])
+      from_tables = run_command(command)
+      Legacy.recipes.answer_next([])
+      expect run_with_file(line, command) == from_tables and from_tables.exit_code <= 1
+    }
   })
 }
 
