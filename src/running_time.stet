@@ -1,6 +1,7 @@
-// How long a counter takes to reach a count.
+// How long a counter takes to reach a count, and how such a time is written and read.
 
 import big { Nat }
+import system
 import ./ratios { quotient }
 import ./recipes { Positive, Rate }
 
@@ -109,3 +110,29 @@ pub RunningTime is Shown {
 fn Part.text(self) -> Text { "{@amount.decimal().with_commas()}{@unit.symbol}" }
 
 spec fn Part.spelling(self) -> [u8] { decimal_with_commas(@amount.value()) + @unit.symbol.bytes }
+
+// Reads a time such as "49d 17h 2m", in nanoseconds. Each unit has to be smaller than the last.
+pub fn parse(text: Str) -> Nat? {
+  var total = Nat.zero(), previous: Unit? = none
+  for word in text.words() {
+    part = try parse_part(word)
+    if previous is some(unit) and part.unit.nanoseconds >= unit.nanoseconds { return none }
+    total = total.add(part.amount.mul(Nat.from_u64(part.unit.nanoseconds)))
+    previous = part.unit
+  }
+
+  if previous is none { none } else { total }
+}
+
+fn parse_part(word: Str) -> Part? {
+  symbol_at = try word.bytes.find_where(c => c.is_letter())
+  number = word[..symbol_at]
+  digits = number.replace(",", "")
+
+  // A comma in any other place may be a decimal comma, and "1,5d" mustn't be read as 15 days.
+  if number != digits and number != digits.with_commas() { return none }
+  Part {
+    amount: try Nat.parse_decimal(digits, system.no_limit),
+    unit: try Unit.all.first_where(unit => unit.symbol == word[symbol_at..]),
+  }
+}

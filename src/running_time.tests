@@ -34,3 +34,55 @@ test "the longest time of all" {
   expect describe(u64.max_value(), Rate { counts: 1, seconds: u64.max_value() })
     == "10,782,897,524,556,318,079,526,995,693,092y 335d"
 }
+
+fn nanoseconds_in(text: Str) -> Text { (parse(text) else panic("not a time")).decimal() }
+
+expect nanoseconds_in("0s") == "0"
+expect nanoseconds_in("49d 17h 2m") == "4294920000000000"
+expect nanoseconds_in("1y 1d 1h 1m 1s 1ms 1us 1ns") == "31647661001001001"
+expect nanoseconds_in(" 1h  90m ") == "9000000000000"
+
+test "the longest time of all is read exactly" {
+  expect nanoseconds_in("10,782,897,524,556,318,079,526,995,693,092y 335d")
+    == "340282366920938463426481119284349043200000000000"
+}
+
+test "a time needs whole numbers and known units, largest first" {
+  text = each(
+    "",
+    " ",
+    "5",
+    "d",
+    "5 d",
+    "5D",
+    "5w",
+    "5days",
+    "5µs",
+    "1d2h",
+    "1.5d",
+    "-1d",
+    "+1d",
+    "1e3s",
+    "2h 1d",
+    "1d 1d",
+    "1ms 1m",
+    "1d 5",
+    "1d, 2h",
+    "1,5d",
+    "1,00d",
+    ",100d",
+    "100,d",
+    "1,000000d",
+  )
+  expect parse(text) is none
+}
+
+test "any printed time is read back, with or without its commas" (count: u64, rate: Rate) {
+  printed = describe(count, rate)
+  total = parse(printed) else panic("a report's time was refused")
+  expect "{split(total)}" == printed
+  expect total.compare(nanoseconds(count, rate)) <= 0
+  expect parse(printed.replace(",", "")) == total
+}
+
+test "any text is read or refused, with no panic" (text: Text) { _ = parse(text) }
