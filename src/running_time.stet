@@ -72,6 +72,12 @@ pub proof fn allows_no_more(time: RunningTime, last: u64, count: Int, rate: Rate
   claim if time.allows(count, rate) { count <= last }
 }
 
+// Whether `time`, in nanoseconds, is no more than the exact time from zero to `count`. It's a whole
+// number, so dropping a fraction of a nanosecond from the other side can't change the answer.
+pub fn is_within(time: Nat, count: u64, rate: Rate) -> Bool {
+  time.compare(nanoseconds(count, rate)) <= 0
+}
+
 fn split(total: Nat) -> RunningTime {
   claim 0 <= total.value() - result.nanoseconds() <= result.nanoseconds() / 24
 
