@@ -77,3 +77,6 @@ pub fn Catalog.all(self) -> List<Recipe> {
 
   all
 }
+
+// The file's recipes, mends among them, in the file's order.
+pub fn Catalog.own_recipes(self) -> List<Recipe> { @own.values() }

@@ -8,7 +8,9 @@ import ./legacy { Legacy }
 import ./ratios { Ratio, divisors, multipliers }
 import ./recipes { Bits, Recipe, largest }
 import ./report
+import ./running_time
 import ./scaling { Rounding, scale }
+import ./service_life
 
 // Converts raw counts exactly, and finds where the old conversions go wrong.
 data Options {
@@ -27,6 +29,8 @@ type Command =
   | compare(recipe: Text, counts: SomeCounts)
   // convert counts, or those on standard input
   | convert(recipe: Text, counts: List<u64>, Conversion)
+  // say whether recipes last for a time, such as "49d 17h"
+  | check(time: Text, recipes: List<Text>)
 
 type SomeCounts = List<u64> where it.size > 0
 
@@ -38,7 +42,12 @@ data Conversion {
 Options is cli.Cli { recipe_file as "--recipes FILE", command as "COMMAND" }
 Conversion is cli.Cli { round as "--round", bits as "--bits N" }
 
-type Refusal = unknown_recipe(Text) | bad_line(Int) | beyond_counter(count: u64, bits: Bits)
+type Refusal =
+  | unknown_recipe(Text)
+  | bad_line(Int)
+  | beyond_counter(count: u64, bits: Bits)
+  | bad_time(Text)
+  | nothing_to_check
 
 Refusal is Shown {
   fn text(self) -> LogLine {
@@ -46,6 +55,8 @@ Refusal is Shown {
       :unknown_recipe(name) => "there's no recipe named {name}, and `rescale list` shows them all"
       :bad_line(number) => "line {number} isn't a count from 0 to {u64.max_value()}"
       :beyond_counter(count, bits) => "this {bits}-bit counter can't hold {count}"
+      :bad_time(text) => "{text} isn't a time like \"49d 17h 2m\": whole numbers of y, d, h, m, s, ms, us or ns, largest first"
+      :nothing_to_check => "there are no recipes to check"
     }
   }
 }
@@ -122,6 +133,20 @@ fn explain(recipe: Recipe) {
   io.write_stdout(report.explanation(recipe, found, overflows, evidence))
 }
 
+fn check(chosen: [Recipe], time: Str) -> Outcome {
+  life = running_time.parse(time) else fail Refusal.bad_time(time)
+  if chosen.is_empty() { fail Refusal.nothing_to_check }
+
+  verdicts = chosen.map(recipe => service_life.check(recipe, life))
+  io.write_stdout(report.service_lines(chosen, verdicts))
+  if verdicts.all(verdict => verdict.lasts()) { :fine } else { :trouble }
+}
+
+fn recipes_to_check(known: Catalog, names: [Text], has_file: Bool) -> List<Recipe> {
+  if not names.is_empty() { return names.map(name => find_recipe(known, name)) }
+  if has_file { known.own_recipes() } else { known.all() }
+}
+
 fn run(options: Options) -> Outcome {
   contents: List<u8> = if options.recipe_file is some(file) { io.read(file.path()) } else { [] }
   known = Catalog.read(Legacy.recipes(), contents)
@@ -135,6 +160,8 @@ fn run(options: Options) -> Outcome {
     :compare(name, counts) => return compare(find_recipe(known, name), counts)
     :convert(name, counts, conversion) =>
       return convert(find_recipe(known, name), counts, conversion)
+    :check(time, names) =>
+      return check(recipes_to_check(known, names, options.recipe_file is not none), time)
   }
 
   :fine

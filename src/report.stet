@@ -7,6 +7,7 @@ import ./comparison { Comparison }
 import ./ratios { Ratio }
 import ./recipes { Recipe }
 import ./scaling { Answer }
+import ./service_life
 
 pub fn recipe_table(all: [Recipe]) -> Text {
   var rows: List<List<Text>> = [["recipe", "counts", "each is", "old steps"]]
@@ -43,7 +44,7 @@ pub fn limits_table(analyses: [(Recipe, Analysis)]) -> Text {
       trouble_name(analysis.trouble),
       if analysis.limit is some(found) { grouped(found.count) } else { "never" },
       if analysis.time_to_limit is some(time) { "{time}" } else { "-" },
-      loss_text(recipe, analysis),
+      loss_text(recipe, analysis.loss_bound),
     ])
   }
 
@@ -57,9 +58,9 @@ table trouble_name(trouble: Trouble) -> Str {
   :unknown        => "not searched"
 }
 
-fn loss_text(recipe: Recipe, analysis: Analysis) -> Text {
-  if analysis.loss_bound.is_zero() { return "nothing" }
-  "at most {amount(analysis.loss_bound, recipe)}"
+fn loss_text(recipe: Recipe, bound: Nat) -> Text {
+  if bound.is_zero() { return "nothing" }
+  "at most {amount(bound, recipe)}"
 }
 
 // `overflows` has an item for each step, and `evidence` has the counts on each side of the limit.
@@ -101,7 +102,7 @@ fn limit_sentence(analysis: Analysis) -> Text {
 }
 
 fn loss_sentences(recipe: Recipe, analysis: Analysis) -> Text {
-  bound = "Early division loses {loss_text(recipe, analysis)}."
+  bound = "Early division loses {loss_text(recipe, analysis.loss_bound)}."
   if analysis.loss_bound.is_zero() { return bound }
   match analysis.first_loss {
     :nowhere => "{bound} No answer is short before the first overflow or rollover."
@@ -125,6 +126,24 @@ pub fn comparison_table(recipe: Recipe, comparisons: [Comparison]) -> Text {
   }
 
   unicode.format_table(rows, [:right, :right, :right])
+}
+
+// `verdicts` has an item for each recipe.
+pub fn service_lines(checked: [Recipe], verdicts: [service_life.Verdict]) -> Text {
+  var lines = ""
+  for at, recipe in checked {
+    finding: Text = match verdicts[at] {
+      :right => "ok"
+      :loses(bound) => "ok, but early division loses {loss_text(recipe, bound)}"
+      :overflows(after, limit) =>
+        "fails after {after}, when step {limit.step + 1} overflows at {grouped(limit.count)}"
+      :rolls_over(after) => "fails after {after}, when the counter rolls over"
+    }
+
+    lines.add("{recipe.name}: {finding}\n")
+  }
+
+  lines
 }
 
 fn amount(value: Nat, recipe: Recipe) -> Text { "{value.decimal().with_commas()} {recipe.unit}" }
