@@ -137,13 +137,13 @@ pub proof fn steps_agree_with_the_limit(recipe: Recipe, at: Size) {
 
 // Whether the counter can hold a count, no step overflows, and the old answer is the exact one,
 // rounded down.
-spec fn is_good(recipe: Recipe, count: u64) -> Bool {
+pub spec fn is_good(recipe: Recipe, count: u64) -> Bool {
   count < 1 << recipe.counter_bits
     and overflows_none(recipe.steps, count)
     and old_answer(recipe.steps, count) == exact_answer(recipe, count)
 }
 
-spec fn exact_answer(recipe: Recipe, count: u64) -> Int {
+pub spec fn exact_answer(recipe: Recipe, count: u64) -> Int {
   count * multipliers(recipe.steps) / divisors(recipe.steps)
 }
 
@@ -178,6 +178,12 @@ fn work_out(recipe: Recipe) -> Analysis {
     :at(count) => count == result.last_good + 1 and result.trouble == :early_division
     :unknown_after(count) => count == result.last_good and result.trouble == :unknown
     :nowhere => result.trouble is :overflow | :rollover
+  }
+
+  // With nothing to lose, the answers are good as far as the limit or the rollover.
+  claim if result.loss_bound.is_zero() {
+    result.last_good + 1
+      == if result.limit is some(found) { Int(found.count) } else { 1 << recipe.counter_bits }
   }
 
   // Giving up at once, or on a simple ratio, would meet the other claims.

@@ -31,6 +31,7 @@ pub fn search(steps: [Step], last_count: u64, tries: Size = default_tries) -> Fi
 
   // With the claim above, it never gives up on a ratio whose denominator is `tries` or less.
   claim if result is :unknown_after(count) { count < Ratio.of_steps(steps).denominator.value() }
+  claim if loss.bound(steps).is_zero() { result is :nowhere }
   claim every count: u64 {
     if count <= result.last_good(last_count) { shortfall(steps, count) == 0 }
   }

@@ -134,6 +134,11 @@ fn explain(recipe: Recipe) {
 }
 
 fn check(chosen: [Recipe], time: Str) -> Outcome {
+  claim if succeeds {
+    (result is :fine)
+      == every service_life.check(_, _) returned verdict { verdict is :right | :loses(_) }
+  }
+
   life = running_time.parse(time) else fail Refusal.bad_time(time)
   if chosen.is_empty() { fail Refusal.nothing_to_check }
 

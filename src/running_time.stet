@@ -61,10 +61,14 @@ pub fn time_to(count: u64, rate: Rate) -> RunningTime {
   split(nanoseconds(count, rate))
 }
 
-// Whether a counter that starts at zero can get to `count` before the time is up. Its first count
-// may come at once.
+// Whether a counter that starts at zero can get to `count` before `time`, in nanoseconds, is up.
+// Its first count may come at once.
+pub spec fn can_reach(count: Int, time: Int, rate: Rate) -> Bool {
+  (count - 1) * rate.seconds * 1_000_000_000 < time * rate.counts
+}
+
 pub spec fn RunningTime.allows(self, count: Int, rate: Rate) -> Bool {
-  (count - 1) * rate.seconds * 1_000_000_000 < @nanoseconds() * rate.counts
+  can_reach(count, @nanoseconds(), rate)
 }
 
 pub proof fn allows_no_more(time: RunningTime, last: u64, count: Int, rate: Rate) {
@@ -75,6 +79,8 @@ pub proof fn allows_no_more(time: RunningTime, last: u64, count: Int, rate: Rate
 // Whether `time`, in nanoseconds, is no more than the exact time from zero to `count`. It's a whole
 // number, so dropping a fraction of a nanosecond from the other side can't change the answer.
 pub fn is_within(time: Nat, count: u64, rate: Rate) -> Bool {
+  claim result == not can_reach(count + 1, time.value(), rate)
+
   time.compare(nanoseconds(count, rate)) <= 0
 }
 
