@@ -1,11 +1,22 @@
 // The recipes that a command can use: the built-in ones, and a team's own from a file.
 
-import ./ratios { Ratio }
+import ./ratios { Ratio, divisors, multipliers }
 import ./recipe_line
-import ./recipes { Recipe }
+import ./recipes { Bits, Recipe }
+import ./scaling { Rounding, scale }
 
 // `own` is by name, in the file's order. One that has a built-in recipe's name is a mend.
 pub type Catalog { built_in: List<Recipe>, own: Map<Text, Recipe> }
+  claim every original in @built_in {
+    if @own.get(original.name) is some(mend) { is_equivalent(mend, original) }
+  }
+
+// Whether two recipes have the same unit, and their constants spell out the same fraction.
+spec fn is_equivalent(one: Recipe, other: Recipe) -> Bool {
+  one.unit == other.unit
+    and multipliers(one.steps) * divisors(other.steps)
+      == multipliers(other.steps) * divisors(one.steps)
+}
 
 pub type Problem =
   | malformed(recipe_line.Problem)
@@ -34,6 +45,8 @@ pub BadLine is Shown {
 
 // Fails at the first bad line. Lines are split as bytes, so that a comment needn't be UTF-8.
 pub fn Catalog.read(take built_in: List<Recipe>, file: [u8]) -> Catalog {
+  claim if succeeds { result.built_in == built_in }
+
   var catalog = Catalog { built_in, own: Map() }, number = 0
   contents = file.strip_prefix("\u{feff}") else file
   for untrimmed in contents.split('\n') {
@@ -57,6 +70,8 @@ fn Catalog.add(edit self, take recipe: Recipe) {
 }
 
 fn check_mend(mend: Recipe, original: Recipe) {
+  claim if succeeds { is_equivalent(mend, original) }
+
   if mend.unit != original.unit { fail Problem.other_unit(mend.unit, original.unit) }
   ratio = Ratio.of_steps(mend.steps)
   original_ratio = Ratio.of_steps(original.steps)
@@ -80,3 +95,25 @@ pub fn Catalog.all(self) -> List<Recipe> {
 
 // The file's recipes, mends among them, in the file's order.
 pub fn Catalog.own_recipes(self) -> List<Recipe> { @own.values() }
+
+// The harm: a file that changes what `convert` answers for a built-in recipe's name.
+pub proof fn no_mend_changes_an_answer(
+  known: Catalog,
+  name: Str,
+  count: u64,
+  rounding: Rounding,
+  bits: Bits,
+) {
+  claim if known.built_in.first_where(recipe => recipe.name == name) is some(original) {
+    known.find(name) is some(found)
+      and found.unit == original.unit
+      and scale(count, Ratio.of_steps(found.steps), rounding, bits).value()
+        == scale(count, Ratio.of_steps(original.steps), rounding, bits).value()
+  }
+
+  if known.built_in.first_where(recipe => recipe.name == name) is some(original) {
+    if known.own.get(name) is some(mend) {
+      scaling.same_fraction_same_answer(mend.steps, original.steps, count, rounding, bits)
+    }
+  }
+}

@@ -50,11 +50,35 @@ pub fn parse(line: [u8]) -> Recipe {
   }
 }
 
-fn parse_bits(text: Str) -> Bits? { Bits.of(try text.parse_digits(10)) }
+// Whether the text is just digits, and they spell this number.
+spec fn spells(text: [u8], number: Int) -> Bool {
+  (every c in text { '0' <= c <= '9' }) and value_of_digits(text, 10) == number
+}
 
-fn parse_positive(text: Str) -> Positive? { Positive.of(try text.to_u64()) }
+fn parse_bits(text: Str) -> Bits? {
+  claim if result is some(bits) { spells(text, bits) }
+
+  Bits.of(try text.parse_digits(10))
+}
+
+fn parse_positive(text: Str) -> Positive? {
+  claim if result is some(number) { spells(text, number) }
+
+  Positive.of(try text.to_u64())
+}
 
 fn parse_rate(text: Str) -> Rate? {
+  claim if result is some(rate) {
+    if text.cut('/') is (counts, some(seconds)) {
+      spells(counts, rate.counts) and spells(seconds, rate.seconds)
+    } else if text.cut('.') is (whole, some(places)) {
+      rate.seconds == 10.power(places.size)
+        and rate.counts == value_of_digits(whole, 10) * rate.seconds + value_of_digits(places, 10)
+    } else {
+      spells(text, rate.counts) and rate.seconds == 1
+    }
+  }
+
   if text.cut('/') is (counts, some(seconds)) {
     return Rate { counts: try parse_positive(counts), seconds: try parse_positive(seconds) }
   }
@@ -86,6 +110,8 @@ fn parse_steps(text: Str) -> List<Step> {
 }
 
 fn parse_step(action: Str, width_word: Str) -> Step? {
+  claim if result is some(step) { action.size > 0 and spells(action.bytes[1..], step.operand) }
+
   operation: Operation = match action.first_bytes(1) {
     "*" => :multiply
     "/" => :divide

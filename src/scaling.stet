@@ -86,3 +86,49 @@ pub proof fn never_runs_backward(
   require earlier <= later
   claim scale(earlier, ratio, rounding, bits).value() <= scale(later, ratio, rounding, bits).value()
 }
+
+// An answer depends only on the fraction that the steps spell out.
+pub proof fn same_fraction_same_answer(
+  one: [Step],
+  other: [Step],
+  count: u64,
+  rounding: Rounding,
+  bits: Bits,
+) {
+  require multipliers(one) * divisors(other) == multipliers(other) * divisors(one)
+  claim scale(count, Ratio.of_steps(one), rounding, bits).value()
+    == scale(count, Ratio.of_steps(other), rounding, bits).value()
+
+  if Ratio.of_steps(one) returns first and Ratio.of_steps(other) returns second {
+    prove first.numerator.value() * second.denominator.value()
+      == second.numerator.value() * first.denominator.value()
+    if scale(count, first, rounding, bits) returns a
+        and scale(count, second, rounding, bits) returns b {
+      rounds_alike(
+        a.value(),
+        b.value(),
+        count * first.numerator.value(),
+        first.denominator.value(),
+        count * second.numerator.value(),
+        second.denominator.value(),
+        rounding,
+      )
+    }
+  }
+}
+
+proof fn rounds_alike(
+  a: Int,
+  b: Int,
+  a_over: Int,
+  a_under: Int,
+  b_over: Int,
+  b_under: Int,
+  rounding: Rounding,
+) {
+  require a_under > 0, b_under > 0, a_over * b_under == b_over * a_under
+  require is_rounded(a, a_over, a_under, rounding), is_rounded(b, b_over, b_under, rounding)
+  claim a == b
+
+  prove is_rounded(a, b_over, b_under, rounding) by { cases rounding }
+}
