@@ -39,9 +39,29 @@ cmp expected out
 
 # Output that can't be written is never taken for success, or for an overflow.
 if [ -c /dev/full ]; then
-  for command in list limits 'explain rtc_ms' 'compare rain_ml 139' 'convert tick_ms 1 --bits 1'; do
+  for command in list limits 'check 1d' 'explain rtc_ms' 'compare rain_ml 139' 'convert tick_ms 1 --bits 1'; do
     code=0
     "$PROGRAM" $command > /dev/full 2> errors || code=$?
     [ "$code" = 2 ] || { echo "$command on a full disk: expected exit code 2, but got $code"; exit 1; }
   done
 fi
+
+# The largest recipe: 32 steps of the largest operand, on the widest and slowest counter.
+most=18446744073709551615
+repeat() { awk -v times="$1" -v text="$2" 'BEGIN { while (times--) printf "%s ", text }'; }
+echo "most; test; ms; 64; 1/$most; $(repeat 16 "/$most (u64)") $(repeat 16 "*$most (u64)")" > team.txt
+expect_exit 0 convert most $most --recipes team.txt
+[ "$(cat out)" = $most ]
+expect_exit 0 explain most --recipes team.txt
+
+# The time that's printed for its rollover is accepted, and the next year is too long.
+life=$(sed -n 's/^Its 64-bit counter rolls over after \(.*\)\.$/\1/p' out)
+expect_exit 0 check "$life" --recipes team.txt
+expect_exit 1 check 10782897524556318079526995693093y --recipes team.txt
+[ "$(cat out)" = "most: fails after $life, when the counter rolls over" ]
+
+# A long file, through a pipe. Every second recipe doubles its count, and so overflows too soon.
+awk 'BEGIN { for (n = 1; n <= 10000; n++) printf "r%d; test; ms; 32; 1000; *%d (u32)\r\n", n, 2 - n % 2 }' |
+  expect_exit 1 check 30d --recipes /dev/stdin
+[ "$(grep -c ': ok$' out)" = 5000 ]
+[ "$(tail -n 1 out)" = 'r10000: fails after 24d 20h, when step 1 overflows at 2,147,483,648' ]
