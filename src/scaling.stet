@@ -100,8 +100,6 @@ pub proof fn same_fraction_same_answer(
     == scale(count, Ratio.of_steps(other), rounding, bits).value()
 
   if Ratio.of_steps(one) returns first and Ratio.of_steps(other) returns second {
-    prove first.numerator.value() * second.denominator.value()
-      == second.numerator.value() * first.denominator.value()
     if scale(count, first, rounding, bits) returns a
         and scale(count, second, rounding, bits) returns b {
       rounds_alike(
@@ -130,5 +128,5 @@ proof fn rounds_alike(
   require is_rounded(a, a_over, a_under, rounding), is_rounded(b, b_over, b_under, rounding)
   claim a == b
 
-  prove is_rounded(a, b_over, b_under, rounding) by { cases rounding }
+  prove is_rounded(a, b_over, b_under, rounding)
 }
