@@ -5,8 +5,9 @@ multiplications and divisions. `rescale` reads that module's recipe tables, conv
 instead, and finds the first count at which each old conversion goes wrong.
 
 To build it, with a C compiler at hand, run `stet build -o tmp/rescale`. The program needs the folder
-rescale.foreign beside it. To add a recipe, add it to the tables in legacy/convert.c and build again.
-Its numbers have to be whole, or the build fails. Write a rate of 18.2 Hz as 182 counts in 10 seconds.
+rescale.foreign beside it. To try a recipe, put it in a file (see "Your own recipes"). To build one in,
+add it to the tables in legacy/convert.c and build again. There its numbers have to be whole, or the
+build fails, so write a rate of 18.2 Hz as 182 counts in 10 seconds.
 
 ## Converting
 `rescale list` shows each recipe's old steps, and the ratio that they reduce to. `convert` prints a
@@ -61,9 +62,45 @@ limit is from the exact one, rounded down. The real loss may be less.
       449        0 mL    997 mL  short by 997 mL
       450    1,000 mL  1,000 mL  right
 
-The exit code is 1 if `convert` reported an overflow or `compare` found trouble, 2 for bad input or
-output that couldn't be written, and 3 if the C code didn't do what was worked out for it. If a
-pipe's reader stops early, as `head` does, `convert` ends quietly with 141.
+## Your own recipes
+Every command takes `--recipes FILE`. A line has six fields, none empty: name, what's counted, unit,
+counter bits, rate and steps. Blank lines, lines that begin with # and spaces around fields are ignored.
+
+    # team.txt
+    bios_ms; BIOS tick; ms; 32; 18.2; *10000 (u32) /182 (u32)
+    dose_ul; dosing pump; uL; 24; 1000/60; /3 (u32) *125 (u32)
+    rtc_ms; watch crystal, mended; ms; 32; 32768; *125 (u64) /4096 (u32)
+
+- A name is ASCII letters, digits and underscores, and is used once in a file. Bits are 1 to 64.
+- The rate is the most counts a second: a whole number, a fraction, or a decimal of at most 19 digits.
+  It has to be above zero, and is taken exactly.
+- There are 1 to 32 steps, written as `list` prints them. Operands, whole rates and a fraction's parts
+  are 1 to 18446744073709551615.
+- The file's recipes follow the built-in ones. A line with a built-in recipe's name is a *mend*, and
+  takes its place. It has to have the same unit and reduced ratio.
+- One bad line refuses the whole file. The message gives the first one's number, and what's wrong.
+
+## Checking a service life
+`rescale check TIME [RECIPES...]` says whether each recipe lasts for that long. With no names it checks
+the file's recipes, or with no file the built-in ones. TIME is one argument, of whole numbers with the
+units y, d, h, m, s, ms, us and ns, largest first. Any time that a report prints will do.
+
+    $ rescale check "1d 12h" tick_ms water_ml rtc_ms acpi_us
+    tick_ms: ok
+    water_ml: ok, but early division loses at most 997 mL
+    rtc_ms: fails after 2m 11s, when step 1 overflows at 4,294,968
+    acpi_us: fails after 4s 686ms, when the counter rolls over
+    $ rescale check "1d 12h" rtc_ms --recipes team.txt
+    rtc_ms: ok
+
+A recipe lasts if TIME is no more than its running time to the last count before its first overflow or
+rollover. It's plain "ok" if TIME is also no more than its running time to "good up to".
+
+## Exit codes
+The exit code is 1 if `convert` reported an overflow, `compare` found trouble or a recipe failed `check`.
+It's 2 for bad input, nothing to check or output that couldn't be written, and 3 if the C code didn't do
+what was worked out for it. If a pipe's reader stops early, as `head` does, `convert` ends quietly with
+141.
 
 ## How sure it is
 **Proved,** for any chain of steps and any count:
@@ -86,21 +123,30 @@ pipe's reader stops early, as `head` does, `convert` ends quietly with 141.
   at most 4% below the time to the count before, in whole nanoseconds.
 - `compare` names the first step that overflows, if any does. Otherwise it says "right" exactly when the
   C code's answer is the exact one, rounded down, and else gives the difference.
-- If they run to their end, `convert` reports trouble exactly when an answer overflowed, and `compare`
-  exactly when a verdict isn't "right".
+- If `check` says "ok", a counter that starts at 0 and keeps to its rate can't overflow a step or roll
+  over before TIME is up. In that time, every old answer is right if it's plain "ok", and otherwise
+  within the bound that's given. It's plain "ok" exactly when the counter can't pass "good up to".
+- If `check` says "fails", the overflow or rollover that it names is the first, and can come before
+  TIME is up.
+- Whatever file is accepted, a built-in recipe's name finds a recipe with the same unit, which gives the
+  same new answer for every count and rounding.
+- A file's bits, rate or operand, if it's accepted, is just the number that its digits spell.
+- If they run to their end, `convert` reports trouble exactly when an answer overflowed, `compare`
+  exactly when a verdict isn't "right", and `check` exactly when a recipe that it checked fails.
 
 **Where the proofs stop.** What's proved about the old code is proved of a description of unsigned
 arithmetic, in src/chains.stet, and not of the C itself. The proofs start from the recipe that the glue
-hands over, and the count that's passed to the arithmetic. Except for a time and an answer's line, they
-end before the numbers are formatted. They don't rule out a panic, or say how long a command takes.
+or the file's reader hands over, and the count or TIME that's passed to the arithmetic. Except for a time
+and an answer's line, they end before the numbers are formatted. They don't rule out a panic, or say how
+long a command takes.
 
-**Checked on every run:** before a limit is printed, the real C code has to wrap at the named step at
-that count, and at no step at the count before. If there's no limit, it has to wrap at none at the
-counter's last count. A step that's shown "at" a count is checked in the same way, with the steps after
-it left off. A count that's shown as "would at" isn't checked. For these and for `compare`, each step as
-far as the first wrap has to give just what the description does. It's proved that an analysis makes
-these checks, and that they never refuse C code which matches the description. They run the
-steps that the glue hands over, so they can't see a slip in the glue.
+**Checked on every run:** before a limit or a line of `check` is printed, the real C code has to wrap at
+the named step at that count, and at no step at the count before. If there's no limit, it has to wrap at
+none at the counter's last count. A step that's shown "at" a count is checked in the same way, with the
+steps after it left off. A count that's shown as "would at" isn't checked. For these and for `compare`,
+each step as far as the first wrap has to give just what the description does. It's proved that an
+analysis makes these checks, and that they never refuse C code which matches the description. They run
+the steps that the glue hands over, so they can't see a slip in the glue.
 
 A table with an operand of 0, a rate of 0 or a counter of more than 64 bits stops the program, with
 exit code 101.
@@ -113,6 +159,10 @@ exit code 101.
   would allow any higher one.
 - Reading counts, finding a recipe by its name, passing those on unchanged, printing one line for each
   count, and the exit codes' numbers.
+- Reading a recipe file: splitting it into lines, fields and steps, putting each number in its place,
+  which lines are refused, and the recipes' order. For generated recipes, each command prints the same
+  from a file as from the tables.
+- Reading TIME, and choosing the recipes to check.
 - The wording of the tables and sentences, and that each figure is put in its right place. For
   generated recipes, what `limits`, `explain` and `compare` print about overflows, times and verdicts is
   compared with a search of every count.
