@@ -1,7 +1,15 @@
 # Notes
 
 ## Open questions about the spec
-None. The owner has settled the three that there were:
+- **Should `convert --elapsed` go by a mend's counter bits?** Its ticket speaks of "the recipe's
+  counter", but a mend with other bits would then change an answer, which rule 9 forbids. So it goes by
+  the built-in counter, and warns on standard error if the mend's differs. If the device really has the
+  mend's counter, a rollover then comes out wrong, unless the recipe is given a name of its own.
+- **Is a number above 18446744073709551615 a reading?** It has never been a count, so `--elapsed` treats
+  it as `convert` does. On standard input the message gives its line's number. As an argument it's
+  refused before anything is printed.
+
+The owner has settled three others:
 - **A recipe has one confirmed limit,** the lowest of its steps' counts. The other steps' counts are
   shown beside it. Where an earlier step has wrapped by then, the count is worded as "would overflow",
   once the earlier steps are widened. A step that's shown as overflowing "at" a count is the first to
@@ -29,6 +37,7 @@ None. The owner has settled the three that there were:
 9. A mend never changes what `convert` answers.
 10. If `check` says "ok", no step overflows and the counter doesn't roll over before my time is up. If it
     says plain "ok", every old answer in that time is right too.
+11. With `--elapsed`, a rollover between two readings neither loses a count nor adds one.
 
 ## Other rules
 - A step stores its result in a variable of 8, 16, 32 or 64 bits, so a division can overflow too.
@@ -46,8 +55,10 @@ None. The owner has settled the three that there were:
 - The search for the first short answer gives up after a million tries, and then says how far it got,
   with "not searched" in `limits`. That can only happen if the ratio's denominator is above a million.
   No recipe in the tables comes close. Overflow limits are worked out directly, and need no search.
-- `convert` takes any 64-bit count, since software may have extended the counter. `compare` refuses
-  one that the counter can't hold.
+- `convert` takes any 64-bit count, since software may have extended the counter. `compare` and
+  `convert --elapsed` refuse one that the counter can't hold.
+- `--elapsed` adds up the counts, and rounds each line once, from their total. The total has no limit,
+  and may pass 64 bits. `--bits` is the width of a result, and never of the counter.
 - `convert` carries on after an overflow, but stops at the first line that isn't a count, even a blank
   one. Spaces around a count are ignored on standard input, but not in an argument. A count is plain
   digits, without the commas that the reports print.
