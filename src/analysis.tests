@@ -6,7 +6,8 @@ import ./samples { SmallChain, over, recipe_of, results, short_by, steps_of, tim
 import ./scaling { scale }
 
 fn is_right(recipe: Recipe, count: u64) -> Bool {
-  scale(count, Ratio.of_steps(recipe.steps), :down, 64) == :fits(Legacy.run(recipe.steps, count))
+  scale(Nat.from_u64(count), Ratio.of_steps(recipe.steps), :down, 64)
+    == :fits(Legacy.run(recipe.steps, count))
 }
 
 test "each old recipe is right at its last good count, and wrong at the next" {

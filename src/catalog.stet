@@ -1,5 +1,6 @@
 // The recipes that a command can use: the built-in ones, and a team's own from a file.
 
+import big { Nat }
 import ./ratios { Ratio, divisors, multipliers }
 import ./recipe_line
 import ./recipes { Bits, Recipe }
@@ -100,7 +101,7 @@ pub fn Catalog.own_recipes(self) -> List<Recipe> { @own.values() }
 pub proof fn no_mend_changes_an_answer(
   known: Catalog,
   name: Str,
-  count: u64,
+  count: Nat,
   rounding: Rounding,
   bits: Bits,
 ) {

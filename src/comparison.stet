@@ -41,7 +41,7 @@ pub fn compare(steps: [Step], count: u64) -> Comparison {
   claim if fails { not is_as_described() }
 
   old_answer = Legacy.run(steps, count)
-  exact = rounded_product(count, Ratio.of_steps(steps), :down)
+  exact = rounded_product(Nat.from_u64(count), Ratio.of_steps(steps), :down)
 
   // Wrapping and dividing can only lower an answer.
   prove exact.value() == count * multipliers(steps) / divisors(steps)

@@ -1,3 +1,4 @@
+import big { Nat }
 import cli
 import io
 import ./analysis { analyze, step_overflow }
@@ -98,7 +99,7 @@ fn convert(recipe: Recipe, counts: [u64], conversion: Conversion) -> Outcome {
   ratio = Ratio.of_steps(recipe.steps)
   var outcome = Outcome.fine
   io.with_stdout(add => each_count(counts, count => {
-    answer = scale(count, ratio, conversion.round, conversion.bits)
+    answer = scale(Nat.from_u64(count), ratio, conversion.round, conversion.bits)
     if answer is :overflow(_) { outcome = :trouble }
     add(report.answer_line(answer))
   }))

@@ -30,10 +30,10 @@ pub spec fn is_rounded(value: Int, numerator: Int, denominator: Int, rounding: R
 }
 
 // Multiplies a count by a ratio, for a result that has to fit in `bits` bits.
-pub fn scale(count: u64, ratio: Ratio, rounding: Rounding, bits: Bits) -> Answer {
+pub fn scale(count: Nat, ratio: Ratio, rounding: Rounding, bits: Bits) -> Answer {
   claim is_rounded(
     result.value(),
-    count * ratio.numerator.value(),
+    count.value() * ratio.numerator.value(),
     ratio.denominator.value(),
     rounding,
   )
@@ -44,15 +44,15 @@ pub fn scale(count: u64, ratio: Ratio, rounding: Rounding, bits: Bits) -> Answer
   :overflow(exact)
 }
 
-pub fn rounded_product(count: u64, ratio: Ratio, rounding: Rounding) -> Nat {
+pub fn rounded_product(count: Nat, ratio: Ratio, rounding: Rounding) -> Nat {
   claim is_rounded(
     result.value(),
-    count * ratio.numerator.value(),
+    count.value() * ratio.numerator.value(),
     ratio.denominator.value(),
     rounding,
   )
 
-  division = Nat.from_u64(count).mul(ratio.numerator).div_rem(ratio.denominator) else never
+  division = count.mul(ratio.numerator).div_rem(ratio.denominator) else never
   versus_half = division.remainder.add(division.remainder).compare(ratio.denominator)
   goes_up = match rounding {
     :down => false
@@ -66,10 +66,10 @@ pub fn rounded_product(count: u64, ratio: Ratio, rounding: Rounding) -> Nat {
 }
 
 // The answer is right for the recipe's own constants, and not just for the reduced ratio.
-pub proof fn follows_the_recipe(steps: [Step], count: u64, rounding: Rounding, bits: Bits) {
+pub proof fn follows_the_recipe(steps: [Step], count: Nat, rounding: Rounding, bits: Bits) {
   claim is_rounded(
     scale(count, Ratio.of_steps(steps), rounding, bits).value(),
-    count * multipliers(steps),
+    count.value() * multipliers(steps),
     divisors(steps),
     rounding,
   )
@@ -77,13 +77,13 @@ pub proof fn follows_the_recipe(steps: [Step], count: u64, rounding: Rounding, b
 
 // The harm that wrapping does: a clock that jumps backward.
 pub proof fn never_runs_backward(
-  earlier: u64,
-  later: u64,
+  earlier: Nat,
+  later: Nat,
   ratio: Ratio,
   rounding: Rounding,
   bits: Bits,
 ) {
-  require earlier <= later
+  require earlier.value() <= later.value()
   claim scale(earlier, ratio, rounding, bits).value() <= scale(later, ratio, rounding, bits).value()
 }
 
@@ -91,7 +91,7 @@ pub proof fn never_runs_backward(
 pub proof fn same_fraction_same_answer(
   one: [Step],
   other: [Step],
-  count: u64,
+  count: Nat,
   rounding: Rounding,
   bits: Bits,
 ) {
@@ -105,9 +105,9 @@ pub proof fn same_fraction_same_answer(
       rounds_alike(
         a.value(),
         b.value(),
-        count * first.numerator.value(),
+        count.value() * first.numerator.value(),
         first.denominator.value(),
-        count * second.numerator.value(),
+        count.value() * second.numerator.value(),
         second.denominator.value(),
         rounding,
       )
