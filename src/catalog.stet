@@ -83,6 +83,12 @@ pub fn Catalog.find(self, name: Str) -> Recipe? {
   @own.get(name) else @built_in.first_where(recipe => recipe.name == name)
 }
 
+// The bits of a recipe's counter, or for a mend those of the built-in recipe's.
+pub fn Catalog.unmended_bits(self, recipe: Recipe) -> Bits {
+  original = @built_in.first_where(other => other.name == recipe.name) else recipe
+  original.counter_bits
+}
+
 // The built-in recipes, with any mends in their places, and then the file's other recipes.
 pub fn Catalog.all(self) -> List<Recipe> {
   var all = List<Recipe>()

@@ -12,6 +12,7 @@ import ./report
 import ./running_time
 import ./scaling { Rounding, scale }
 import ./service_life
+import ./tally { Tally }
 
 // Converts raw counts exactly, and finds where the old conversions go wrong.
 data Options {
@@ -38,6 +39,7 @@ type SomeCounts = List<u64> where it.size > 0
 data Conversion {
   round: Rounding = :down,  // how to round a result
   bits: Bits = 64,          // how many bits a result has to fit in
+  elapsed: Bool,            // convert what readings have gained since the first
 }
 
 Options is cli.Cli { recipe_file as "--recipes FILE", command as "COMMAND" }
@@ -83,7 +85,26 @@ fn each_count<E>(given: [u64], handle: fn(u64) fails E) {
   })
 }
 
-fn convert(recipe: Recipe, counts: [u64], conversion: Conversion) -> Outcome {
+// A mend mustn't change an answer, so it can't move the count at which readings roll over.
+fn start_tally(known: Catalog, recipe: Recipe) -> Tally {
+  bits = known.unmended_bits(recipe)
+  if bits != recipe.counter_bits {
+    Log.line(
+      "rescale: warning: --elapsed goes by the built-in {bits}-bit counter, and not by the mend's. For {recipe.counter_bits} bits, give the recipe a name of its own"
+    )
+  }
+
+  Tally(bits)
+}
+
+// With a tally, the counts are readings, and it's their gain so far that's converted.
+fn amount_to_convert(edit tally: Tally?, count: u64) -> Nat {
+  edit running = tally else return Nat.from_u64(count)
+  if not running.add(count) { fail Refusal.beyond_counter(count, running.counter_bits) }
+  running.gained
+}
+
+fn convert(known: Catalog, recipe: Recipe, counts: [u64], conversion: Conversion) -> Outcome {
   claim before scale(_, ratio, rounding, bits) {
     ratio.numerator.value() * divisors(recipe.steps)
         == multipliers(recipe.steps) * ratio.denominator.value()
@@ -97,9 +118,10 @@ fn convert(recipe: Recipe, counts: [u64], conversion: Conversion) -> Outcome {
   }
 
   ratio = Ratio.of_steps(recipe.steps)
+  var tally: Tally? = if conversion.elapsed { start_tally(known, recipe) } else { none }
   var outcome = Outcome.fine
   io.with_stdout(add => each_count(counts, count => {
-    answer = scale(Nat.from_u64(count), ratio, conversion.round, conversion.bits)
+    answer = scale(amount_to_convert(edit tally, count), ratio, conversion.round, conversion.bits)
     if answer is :overflow(_) { outcome = :trouble }
     add(report.answer_line(answer))
   }))
@@ -165,7 +187,7 @@ fn run(options: Options) -> Outcome {
     :explain(name) => explain(find_recipe(known, name))
     :compare(name, counts) => return compare(find_recipe(known, name), counts)
     :convert(name, counts, conversion) =>
-      return convert(find_recipe(known, name), counts, conversion)
+      return convert(known, find_recipe(known, name), counts, conversion)
     :check(time, names) =>
       return check(recipes_to_check(known, names, options.recipe_file is not none), time)
   }

@@ -260,6 +260,110 @@ test "a mend changes what compare finds, but not what convert answers" with scen
   })
 }
 
+test "elapsed converts what was gained since the first reading" with scenarios {
+  with_tool(() => {
+    expect run_command("convert tick_ms --elapsed 4294967290 4294967295 4 4")
+      == CommandResult { stdout: "0\n50\n100\n100\n" }
+    expect run_command(
+      "convert acpi_us --elapsed",
+      input: "16000000\n2802329\n6381874\n6381873\n0\n",
+    ) == CommandResult { stdout: "0\n1000000\n2000000\n6686968\n9591064\n" }
+    expect run_command("convert tick_ms --elapsed", input: "") == CommandResult {}
+  })
+}
+
+test "elapsed rounds the total, and not each gain" with scenarios {
+  with_tool(() => {
+    expect run_command("convert rtc_ms --elapsed 4294966272 1024 33792 --round half-up")
+      == CommandResult { stdout: "0\n63\n1063\n" }
+    expect run_command("convert rtc_ms --elapsed 7 8 9 40 --round up")
+      == CommandResult { stdout: "0\n1\n1\n2\n" }
+  })
+}
+
+test "elapsed reports an overflow in its place, and goes on" with scenarios {
+  with_tool(() => {
+    expect run_command("convert tick_ms --elapsed 4294967290 19 20 --bits 8")
+      == CommandResult { exit_code: 1, stdout: "0\n250\noverflow: 260 needs 9 bits\n" }
+    expect run_command("convert tick_ms --elapsed 0 26 27 --bits 8") == CommandResult {
+      exit_code: 1,
+      stdout: "0\noverflow: 260 needs 9 bits\noverflow: 270 needs 9 bits\n",
+    }
+  })
+}
+
+test "elapsed is exact when the total passes 64 bits" with scenarios {
+  with_tool(() => {
+    expect run_command("convert cycle_ns --elapsed 3 2 1 0") == CommandResult {
+      exit_code: 1,
+      stdout: "0\n7686143364045646506\n15372286728091293012\n"
+        + "overflow: 23058430092136939518 needs 65 bits\n",
+    }
+  })
+}
+
+test "elapsed stops at a reading that the counter can't hold" with scenarios {
+  readings = "100 3579645 16777216 5"
+  expected = CommandResult {
+    exit_code: 2,
+    stdout: "0\n1000000\n",
+    stderr: "rescale: this 24-bit counter can't hold 16777216\n",
+  }
+
+  with_tool(() => {
+    expect run_command("convert acpi_us --elapsed {readings}") == expected
+    expect run_command("convert acpi_us --elapsed", input: readings.replace(" ", "\n")) == expected
+    expect run_command("convert acpi_us --elapsed 16777216")
+      == CommandResult { ..expected, stdout: "" }
+    expect run_command("convert acpi_us --elapsed {readings} --bits 8")
+      == CommandResult { ..expected, stdout: "0\noverflow: 1000000 needs 20 bits\n" }
+  })
+}
+
+test "elapsed stops at a line that isn't a count" with scenarios {
+  line = each("ten", "", "18446744073709551616")
+  with_tool(() => {
+    expect run_command("convert tick_ms --elapsed", input: "7\n17\n{line}\n27\n") == CommandResult {
+      exit_code: 2,
+      stdout: "0\n100\n",
+      stderr: "rescale: line 3 isn't a count from 0 to 18446744073709551615\n",
+    }
+  })
+}
+
+test "only convert takes --elapsed" with scenarios {
+  command = each("list", "limits", "explain tick_ms", "compare tick_ms 1", "check 1s")
+  with_tool(() => {
+    expect run_command("{command} --elapsed") is CommandResult { exit_code: 2, stdout: "", .. }
+  })
+}
+
+test "elapsed goes by the counter of a file's recipe" with scenarios {
+  file = "dose_ul; dosing pump; uL; 12; 1000/60; /3 (u32) *125 (u32)\n"
+  with_tool(() => {
+    expect run_with_file(file, "convert dose_ul --elapsed", "4090\n4095\n0\n6\n5\n")
+      == CommandResult { stdout: "0\n208\n250\n500\n171125\n" }
+  })
+}
+
+test "a mend changes no elapsed answer, and other bits get a warning" with scenarios {
+  bits = each(24, 32, 48)
+  mend = "rtc_ms; mended; ms; {bits}; 32768; *125 (u64) /4096 (u32)"
+  command = "convert rtc_ms --elapsed {each("5 4000", "16777215 0", "0 16777216", "0 4294967296")}"
+  warning: Text = if bits == 32 {
+    ""
+  } else {
+    "rescale: warning: --elapsed goes by the built-in 32-bit counter, and not by the mend's."
+      + " For {bits} bits, give the recipe a name of its own\n"
+  }
+
+  with_tool(() => {
+    unmended = run_command(command)
+    expect run_with_file(mend, command)
+      == CommandResult { ..unmended, stderr: warning + unmended.stderr }
+  })
+}
+
 test "a bad mend refuses the file, even if it isn't used" with scenarios {
   file = "# A slip in a mend\n\nrtc_ms; watch crystal; ms; 32; 32768; *1000 (u64) /32786 (u32)\n"
   command = each(
@@ -322,7 +426,13 @@ test "a recipe gives the same answers from a file as from the tables" (
     + recipes.chain_text(steps)
   with_tool(() => {
     for command in [
-      "list", "limits", "explain sample", "compare sample 1", "convert sample 999", "check 1m",
+      "list",
+      "limits",
+      "explain sample",
+      "compare sample 1",
+      "convert sample 999",
+      "check 1m",
+      "convert sample --elapsed 1 0",
     ] {
       Legacy.recipes.answer_next([recipe])
       from_tables = run_command(command)
