@@ -8,6 +8,7 @@ import ./scaling { Rounding, scale }
 
 // `own` is by name, in the file's order. One that has a built-in recipe's name is a mend.
 pub type Catalog { built_in: List<Recipe>, own: Map<Text, Recipe> }
+  claim every name, recipe in @own { recipe.name == name }
   claim every original in @built_in {
     if @own.get(original.name) is some(mend) { is_equivalent(mend, original) }
   }
@@ -114,6 +115,7 @@ pub proof fn no_mend_changes_an_answer(
   claim if known.built_in.first_where(recipe => recipe.name == name) is some(original) {
     known.find(name) is some(found)
       and found.unit == original.unit
+      and known.unmended_bits(found) == original.counter_bits
       and scale(count, Ratio.of_steps(found.steps), rounding, bits).value()
         == scale(count, Ratio.of_steps(original.steps), rounding, bits).value()
   }

@@ -99,12 +99,27 @@ fn start_tally(known: Catalog, recipe: Recipe) -> Tally {
 
 // With a tally, the counts are readings, and it's their gain so far that's converted.
 fn amount_to_convert(edit tally: Tally?, count: u64) -> Nat {
+  claim if succeeds {
+    match tally {
+      some(running) => result == running.gained and Tally.add(_, count) returned true
+      none => result.value() == count
+    }
+  }
+
   edit running = tally else return Nat.from_u64(count)
   if not running.add(count) { fail Refusal.beyond_counter(count, running.counter_bits) }
   running.gained
 }
 
 fn convert(known: Catalog, recipe: Recipe, counts: [u64], conversion: Conversion) -> Outcome {
+  claim before amount_to_convert(tally, _) {
+    match tally {
+      some(running) => conversion.elapsed and running.counter_bits == known.unmended_bits(recipe)
+      none => not conversion.elapsed
+    }
+  }
+
+  claim before scale(count, _, _, _) { last amount_to_convert returned amount and amount == count }
   claim before scale(_, ratio, rounding, bits) {
     ratio.numerator.value() * divisors(recipe.steps)
         == multipliers(recipe.steps) * ratio.denominator.value()
