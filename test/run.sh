@@ -65,3 +65,16 @@ awk 'BEGIN { for (n = 1; n <= 10000; n++) printf "r%d; test; ms; 32; 1000; *%d (
   expect_exit 1 check 30d --recipes /dev/stdin
 [ "$(grep -c ': ok$' out)" = 5000 ]
 [ "$(tail -n 1 out)" = 'r10000: fails after 24d 20h, when step 1 overflows at 2,147,483,648' ]
+
+# A million readings of a 24-bit counter, a second apart, which roll over about every fifth time.
+awk 'BEGIN { for (n = 0; n < 1000000; n++) printf "%d\n", (16000000 + n * 3579545) % 16777216 }' > log
+awk '{ printf "%.0f\n", (NR - 1) * 1000000 }' log > expected
+expect_exit 0 convert acpi_us --elapsed < log
+cmp expected out
+
+# The largest gain of the widest counter, a million times: each reading is one below the last.
+echo "turns; test; turns; 64; 1; /$most (u64)" > team.txt
+awk 'BEGIN { for (n = 1000000; n >= 0; n--) printf "%d\n", n }' > log
+awk '{ printf "%d\n", NR - 1 }' log > expected
+expect_exit 0 convert turns --elapsed --recipes team.txt < log
+cmp expected out
