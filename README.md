@@ -22,6 +22,23 @@ line for each count that it's given, or else for each line of standard input.
 `--round` is `down` (the default, as in the old code), `up`, `half-down`, `half-up` or `half-even`.
 `--bits` is how wide a result may be, from 1 to the default of 64.
 
+With `--elapsed`, the counts are successive readings of the recipe's counter, as in a device's log. Each
+line is what the counts gained since the first reading convert to.
+
+    $ rescale convert tick_ms --elapsed 4294967290 4294967295 4 4
+    0
+    50
+    100
+    100
+
+- A reading that's lower than the one before it means that the counter rolled over once.
+- **A whole turn of the counter between two readings can't be seen,** and is left out of every later
+  line. So read the counter more often than it rolls over. `explain` says how soon that can be, which for
+  `acpi_us` is 4s 686ms.
+- A reading that the counter can't hold stops the run with exit code 2, after the lines before it.
+- A built-in recipe's name always means the built-in counter here, since a mend never changes an answer.
+  A mend with other bits gets a warning. To use those bits, give the recipe a name of its own.
+
 ## Finding the trouble
     $ rescale limits
     recipe        good up to  for       then                   overflows at  after      division loses
@@ -107,6 +124,9 @@ what was worked out for it. If a pipe's reader stops early, as `head` does, `con
 - A new answer is the count times the recipe's multipliers, over its divisors, rounded as asked. It's
   reported as an overflow exactly when it doesn't fit. A higher count never gives a lower answer. An
   answer's line is its digits, or else begins with "overflow".
+- With `--elapsed`, what's converted is a running total, of any size, and the first reading makes it 0.
+  If the counter went less than a whole turn between two readings, the total gains just that many counts,
+  rollover or not. A reading is refused exactly when the counter can't hold it.
 - A recipe's ratio is in its lowest terms, however large they are.
 - The limit overflows a step, and no lower count overflows any. If there's no limit, no count that the
   counter can hold overflows.
@@ -129,7 +149,7 @@ what was worked out for it. If a pipe's reader stops early, as `head` does, `con
 - If `check` says "fails", the overflow or rollover that it names is the first, and can come before
   TIME is up.
 - Whatever file is accepted, a built-in recipe's name finds a recipe with the same unit, which gives the
-  same new answer for every count and rounding.
+  same new answer for every count and rounding. `--elapsed` goes by the built-in counter's bits.
 - A file's bits, rate or operand, if it's accepted, is just the number that its digits spell.
 - If they run to their end, `convert` reports trouble exactly when an answer overflowed, `compare`
   exactly when a verdict isn't "right", and `check` exactly when a recipe that it checked fails.
@@ -158,7 +178,8 @@ exit code 101.
 - That the loss bound is as low as it can be for one division, if the counts go high enough. The proof
   would allow any higher one.
 - Reading counts, finding a recipe by its name, passing those on unchanged, printing one line for each
-  count, and the exit codes' numbers.
+  count, and the exit codes' numbers. With `--elapsed`, that each reading goes into one total, once and
+  in order, and that a refused one stops the run.
 - Reading a recipe file: splitting it into lines, fields and steps, putting each number in its place,
   which lines are refused, and the recipes' order. For generated recipes, each command prints the same
   from a file as from the tables.
