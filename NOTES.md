@@ -37,7 +37,8 @@ The owner has settled three others:
 9. A mend never changes what `convert` answers.
 10. If `check` says "ok", no step overflows and the counter doesn't roll over before my time is up. If it
     says plain "ok", every old answer in that time is right too.
-11. With `--elapsed`, a rollover between two readings neither loses a count nor adds one.
+11. With `--elapsed`, a rollover between two readings neither loses a count nor adds one. (If a mend has
+    other bits, rule 9 comes first. See the open questions.)
 
 ## Other rules
 - A step stores its result in a variable of 8, 16, 32 or 64 bits, so a division can overflow too.
