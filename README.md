@@ -124,23 +124,22 @@ what was worked out for it. If a pipe's reader stops early, as `head` does, `con
 - A new answer is the count times the recipe's multipliers, over its divisors, rounded as asked. It's
   reported as an overflow exactly when it doesn't fit. A higher count never gives a lower answer. An
   answer's line is its digits, or else begins with "overflow".
-- With `--elapsed`, what's converted is a running total, of any size, and the first reading makes it 0.
-  If the counter went less than a whole turn between two readings, the total gains just that many counts,
-  rollover or not. A reading is refused exactly when the counter can't hold it.
+- `--elapsed` converts a running total, which starts at 0 and can grow to any size. If the counter went
+  less than a whole turn between two readings, the total gains just that many counts, rollover or not.
+  A reading that the counter can't hold is never accepted.
 - A recipe's ratio is in its lowest terms, however large they are.
 - The limit overflows a step, and no lower count overflows any. If there's no limit, no count that the
   counter can hold overflows.
-- Each step's own count is the first to overflow it, given room in the steps before it, and no lower
-  count wraps it. A step that's shown "at" a count is the first to overflow there, and at lower counts
-  neither it nor an earlier step does. (A later one may. See NOTES.md.) It's "would at" only if an
-  earlier step overflows at that count. The lowest of the steps' counts is the limit.
+- The count that `explain` shows beside a step is the lowest that overflows it, if the steps before it
+  are wide enough. The step never wraps at a lower count. It says "at" if no earlier step has overflowed
+  by then, and "would at" if one has. The lowest of the steps' counts is the limit.
 - While no step overflows, early division loses no more than the bound.
 - Every old answer is right as far as "good up to", and the next count has the trouble that's named.
-  The first short answer, where one is given, is that next count. "Not searched" names no trouble, and
-  is never said before a million counts, or of a ratio whose denominator is a million or less.
+  The first short answer, where one is given, is at that next count. "Not searched" means that the search
+  for one gave up. It never does before a million counts, or if the ratio's denominator is a million or less.
 - A counter that starts at 0 and keeps to its rate can't reach its trouble, its limit or its rollover
-  before the time that's given for it is up. That's the time as it's spelled, such as "49d 17h". It's
-  at most 4% below the time to the count before, in whole nanoseconds.
+  before the printed time, such as "49d 17h", is up. That's the time to the count just before, in whole
+  nanoseconds, cut down by at most 4% for printing.
 - `compare` names the first step that overflows, if any does. Otherwise it says "right" exactly when the
   C code's answer is the exact one, rounded down, and else gives the difference.
 - If `check` says "ok", a counter that starts at 0 and keeps to its rate can't overflow a step or roll
@@ -148,11 +147,12 @@ what was worked out for it. If a pipe's reader stops early, as `head` does, `con
   within the bound that's given. It's plain "ok" exactly when the counter can't pass "good up to".
 - If `check` says "fails", the overflow or rollover that it names is the first, and can come before
   TIME is up.
-- Whatever file is accepted, a built-in recipe's name finds a recipe with the same unit, which gives the
-  same new answer for every count and rounding. `--elapsed` goes by the built-in counter's bits.
+- A mend never changes a built-in recipe's unit, or its new answer for any count and rounding. Nor does
+  it change the counter that `--elapsed` goes by. So if your device's counter is wider or narrower than
+  the built-in one, **its rollovers come out wrong,** even with a mend (see "Converting").
 - A file's bits, rate or operand, if it's accepted, is just the number that its digits spell.
-- If they run to their end, `convert` reports trouble exactly when an answer overflowed, `compare`
-  exactly when a verdict isn't "right", and `check` exactly when a recipe that it checked fails.
+- If a command runs to its end, its exit code signals trouble exactly when an answer of `convert`
+  overflowed, a verdict of `compare` isn't "right", or a recipe failed `check`.
 
 **Where the proofs stop.** What's proved about the old code is proved of a description of unsigned
 arithmetic, in src/chains.stet, and not of the C itself. The proofs start from the recipe that the glue
@@ -178,11 +178,13 @@ exit code 101.
 - That the loss bound is as low as it can be for one division, if the counts go high enough. The proof
   would allow any higher one.
 - Reading counts, finding a recipe by its name, passing those on unchanged, printing one line for each
-  count, and the exit codes' numbers. With `--elapsed`, that each reading goes into one total, once and
-  in order, and that a refused one stops the run.
-- Reading a recipe file: splitting it into lines, fields and steps, putting each number in its place,
-  which lines are refused, and the recipes' order. For generated recipes, each command prints the same
-  from a file as from the tables.
+  count, and the exit codes' numbers.
+- That `--elapsed` accepts every reading that the counter can hold, puts each into one total, once and in
+  order, and stops at one that it refuses.
+- That `--elapsed` rolls over at the bits that your file gives, for a recipe with a name of its own.
+- Reading a recipe file: splitting it into lines, fields and steps, each step's `*` or `/` and its width,
+  putting each number in its place, which lines are refused, and the recipes' order. For generated
+  recipes, each command prints the same from a file as from the tables.
 - Reading TIME, and choosing the recipes to check.
 - The wording of the tables and sentences, and that each figure is put in its right place. For
   generated recipes, what `limits`, `explain` and `compare` print about overflows, times and verdicts is
