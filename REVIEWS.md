@@ -51,3 +51,52 @@ Two small bugs, both in reading input. None was found in the arithmetic.
   proved with three slips: `--elapsed` using 64 bits for any recipe of the file's own, `--elapsed` refusing
   the reading 4, and a file's `/` read as `*`. The program has none of them. README.md now lists those
   jobs as only tested.
+
+## 2027-01-06, second review, at 08f970d
+This one looked at recipes that are built in by README.md's route, and at how the program runs as a process.
+One small bug, which takes a new row in the C tables. None was found with the ten recipes that ship, or with
+a recipe file. The code hasn't changed since the review above, so its two bugs and five questions stand.
+
+### Bugs
+1. **A rate that's written as a fraction in the C tables is cut with no warning, and `check` then says "ok"
+   of a recipe that overflows.**
+   - Input: add the row `{"dose", "pump", "mL", 32, 1000/60, 1, STEPS(tick_ms)},` to legacy/convert.c, build,
+     and run `rescale check 310d dose`. README.md's recipe file writes a rate in just that way.
+   - Right answer: a failed build. README.md says of the tables that "numbers have to be whole, or the build
+     fails". From a file, the same recipe gets `fails after 298d 6h, when step 1 overflows at 429,496,730`.
+   - The build passed with no warning. `check` printed `dose: ok` and exited with 0, and `explain` put the
+     limit after 310d 16h, which is 12 days late. Both went by 16 counts a second.
+   - To C, `1000/60` is a whole number. It's counted as a bug because README.md tells a user that a fraction
+     will be caught, and the error is on the unsafe side of rules 6 and 10 in NOTES.md.
+
+### For the owner to decide
+- **Should the build refuse a number that wraps in the tables?** Each of these builds.
+  - A rate of `4300*1000*1000` becomes 5,032,704. For a 48-bit counter with `*10 (u64) /43 (u64)`, `check 1y`
+    then says "ok", though it rolls over after 18h 10m. The C compiler warns, but the build says "passed".
+  - `MUL(1000000*1000000, U64)` and `MUL(18446744073709551626, U32)` get only a warning too. The second
+    converts 1 to 10.
+  - `MUL(-10, U32)` gets no warning, and converts 1 to 18446744073709551606.
+- **Should text in the tables have to be UTF-8?** An old C file may spell µs in Latin-1. One row with the unit
+  `"\xb5s"` builds, and then even `convert tick_ms 1` panics, with exit code 101. The message doesn't name
+  the row, and README.md doesn't have this among the things that stop the program.
+- **Should the program refuse two rows with one name?** NOTES.md says that only a test does. With a 16-bit
+  `tick_ms` added, `check 1d` says both "tick_ms: fails" and "tick_ms: ok". `check 1d tick_ms` gives only
+  the upper row's verdict, with no warning.
+- **Should `--elapsed` warn of a gain of nearly a whole turn?** It follows the ticket, but one reading out
+  of order, or a log that's pasted twice, adds 49 days to `tick_ms` unnoticed. `1000 2000 1999` ends with
+  42949682950.
+
+### What was tried
+- In a scratch copy of the tables: the rows above, an operand of `1e20`, a null description, and recipes of
+  0 and 200 steps.
+- All 65,536 counts of `rain_ml` through `compare`, against separate arithmetic, and each time that `limits`
+  prints given back to `check`. All were right.
+- Running it through a link and the PATH, from a folder with an odd name, in a deleted folder, with no
+  environment, on one core, and 300 times with 32 at once. Without rescale.foreign, or with too few file
+  descriptors, it says why and exits with 2.
+- Interrupting it, pausing it for 12 s, and killing the process that runs the C code. No run that was cut
+  off exited with 0, and half a reading was never converted.
+- Closed and non-blocking streams, a terminal, input that comes a byte at a time, a 100 MB line, a recipe
+  file from a slow named pipe, and 14 odd file names.
+- Size: `compare` of 100,000 counts through 32 steps took 11 s, and `check` of 20,000 such recipes 4 s. A
+  TIME of 100,000 digits was answered at once.
