@@ -364,6 +364,35 @@ test "a mend changes no elapsed answer, and other bits get a warning" with scena
   })
 }
 
+// Against the built-in counters, the first is narrower, the second wider and the third the same.
+const mends_file = """
+  tick_ms; 16-bit tick; ms; 16; 100; *10 (u32)
+  acpi_us; wide power timer; us; 32; 3579545; *1000000 (u64) /3579545 (u32)
+  rtc_ms; watch crystal, mended; ms; 32; 32768; *125 (u64) /4096 (u32)
+  """
+
+test "elapsed refuses a mend with other bits, even with no readings" with scenarios {
+  (name, bits, built_in_bits) = each(("tick_ms", 16, 32), ("acpi_us", 32, 24))
+  (readings, input) = each(("65535 0", ""), ("", "65535\n0\n"), ("", ""))
+  with_tool(() => {
+    expect run_with_file(mends_file, "convert {name} --elapsed {readings}", input)
+      == CommandResult {
+        exit_code: 2,
+        stderr: "rescale: --elapsed can't use a mend whose counter has {bits} bits, where the built-in"
+          + " one has {built_in_bits}. Give the recipe a name of its own\n",
+      }
+  })
+}
+
+test "a mend with other bits works without elapsed, as do the file's others" with scenarios {
+  with_tool(() => {
+    expect run_with_file(mends_file, "convert tick_ms 65535 65536")
+      == CommandResult { stdout: "655350\n655360\n" }
+    expect run_with_file(mends_file, "convert rtc_ms --elapsed 4294934528 0 16384")
+      == CommandResult { stdout: "0\n1000\n1500\n" }
+  })
+}
+
 test "a bad mend refuses the file, even if it isn't used" with scenarios {
   file = "# A slip in a mend\n\nrtc_ms; watch crystal; ms; 32; 32768; *1000 (u64) /32786 (u32)\n"
   command = each(
