@@ -119,6 +119,11 @@ fn convert(known: Catalog, recipe: Recipe, counts: [u64], conversion: Conversion
     }
   }
 
+  // The harm: a rollover that's taken at other bits than the device's, which loses or adds counts.
+  claim before amount_to_convert(tally, _) {
+    if tally is some(running) { running.counter_bits == recipe.counter_bits }
+  }
+
   claim before scale(count, _, _, _) { last amount_to_convert returned amount and amount == count }
   claim before scale(_, ratio, rounding, bits) {
     ratio.numerator.value() * divisors(recipe.steps)

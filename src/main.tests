@@ -393,6 +393,20 @@ test "a mend with other bits works without elapsed, as do the file's others" wit
   })
 }
 
+test "elapsed gives what the device really gained, or else nothing" (bits: Bits, is_mend: Bool)
+    with scenarios {
+  name = if is_mend { "tick_ms" } else { "own_ms" }
+  file = "{name}; tick; ms; {bits}; 100; *10 (u32)"
+  with_tool(() => {
+    result = run_with_file(file, "convert {name} --elapsed {largest(bits)} 0 1")
+    if is_mend and bits != 32 {
+      expect result is CommandResult { exit_code: 2, stdout: "", .. }
+    } else {
+      expect result == CommandResult { stdout: "0\n10\n20\n" }
+    }
+  })
+}
+
 test "a bad mend refuses the file, even if it isn't used" with scenarios {
   file = "# A slip in a mend\n\nrtc_ms; watch crystal; ms; 32; 32768; *1000 (u64) /32786 (u32)\n"
   command = each(
