@@ -1,10 +1,6 @@
 # Notes
 
 ## Open questions about the spec
-- **Should `convert --elapsed` go by a mend's counter bits?** Its ticket speaks of "the recipe's
-  counter", but a mend with other bits would then change an answer, which rule 9 forbids. So it goes by
-  the built-in counter, and warns on standard error if the mend's differs. If the device really has the
-  mend's counter, a rollover then comes out wrong, unless the recipe is given a name of its own.
 - **Is a number above 18446744073709551615 a reading?** It has never been a count, so `--elapsed` treats
   it as `convert` does. On standard input the message gives its line's number. As an argument it's
   refused before anything is printed.
@@ -34,11 +30,11 @@ The owner has settled three others:
 7. `compare` never calls a wrong answer right, and blames only the first step that really overflows.
 8. A recipe from my file gives just the answers that it would give from the old tables. No number in it
    is ever cut or rounded.
-9. A mend never changes what `convert` answers.
+9. A mend never makes `convert` print a different number.
 10. If `check` says "ok", no step overflows and the counter doesn't roll over before my time is up. If it
     says plain "ok", every old answer in that time is right too.
-11. With `--elapsed`, a rollover between two readings neither loses a count nor adds one. (If a mend has
-    other bits, rule 9 comes first. See the open questions.)
+11. With `--elapsed`, a rollover between two readings neither loses a count nor adds one, with no exception
+    for a mend.
 
 ## Other rules
 - A step stores its result in a variable of 8, 16, 32 or 64 bits, so a division can overflow too.

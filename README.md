@@ -36,8 +36,8 @@ line is what the counts gained since the first reading convert to.
   line. So read the counter more often than it rolls over. `explain` says how soon that can be, which for
   `acpi_us` is 4s 686ms.
 - A reading that the counter can't hold stops the run with exit code 2, after the lines before it.
-- A built-in recipe's name always means the built-in counter here, since a mend never changes an answer.
-  A mend with other bits gets a warning. To use those bits, give the recipe a name of its own.
+- A mend whose bits differ from the built-in recipe's is refused here, with exit code 2, since a mend
+  never changes an answer. To use those bits, give the recipe a name of its own.
 
 ## Finding the trouble
     $ rescale limits
@@ -147,9 +147,9 @@ what was worked out for it. If a pipe's reader stops early, as `head` does, `con
   within the bound that's given. It's plain "ok" exactly when the counter can't pass "good up to".
 - If `check` says "fails", the overflow or rollover that it names is the first, and can come before
   TIME is up.
-- A mend never changes a built-in recipe's unit, or its new answer for any count and rounding. Nor does
-  it change the counter that `--elapsed` goes by. So if your device's counter is wider or narrower than
-  the built-in one, **its rollovers come out wrong,** even with a mend (see "Converting").
+- A mend never changes a built-in recipe's unit, or its new answer for any count and rounding.
+- `--elapsed` only converts readings by the bits of the recipe in use, and for a mend only if those are the
+  built-in recipe's bits too.
 - A file's bits, rate or operand, if it's accepted, is just the number that its digits spell.
 - If a command runs to its end, its exit code signals trouble exactly when an answer of `convert`
   overflowed, a verdict of `compare` isn't "right", or a recipe failed `check`.
@@ -181,7 +181,7 @@ exit code 101.
   count, and the exit codes' numbers.
 - That `--elapsed` accepts every reading that the counter can hold, puts each into one total, once and in
   order, and stops at one that it refuses.
-- That `--elapsed` rolls over at the bits that your file gives, for a recipe with a name of its own.
+- That `--elapsed` refuses a mend with other bits even with no readings, and refuses no other recipe.
 - Reading a recipe file: splitting it into lines, fields and steps, each step's `*` or `/` and its width,
   putting each number in its place, which lines are refused, and the recipes' order. For generated
   recipes, each command prints the same from a file as from the tables.

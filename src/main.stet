@@ -49,6 +49,7 @@ type Refusal =
   | unknown_recipe(Text)
   | bad_line(Int)
   | beyond_counter(count: u64, bits: Bits)
+  | other_bits(mend: Bits, original: Bits)
   | bad_time(Text)
   | nothing_to_check
 
@@ -58,6 +59,7 @@ Refusal is Shown {
       :unknown_recipe(name) => "there's no recipe named {name}, and `rescale list` shows them all"
       :bad_line(number) => "line {number} isn't a count from 0 to {u64.max_value()}"
       :beyond_counter(count, bits) => "this {bits}-bit counter can't hold {count}"
+      :other_bits(mend, original) => "--elapsed can't use a mend whose counter has {mend} bits, where the built-in one has {original}. Give the recipe a name of its own"
       :bad_time(text) => "{text} isn't a time like \"49d 17h 2m\": whole numbers of y, d, h, m, s, ms, us or ns, largest first"
       :nothing_to_check => "there are no recipes to check"
     }
@@ -85,15 +87,11 @@ fn each_count<E>(given: [u64], handle: fn(u64) fails E) {
   })
 }
 
-// A mend mustn't change an answer, so it can't move the count at which readings roll over.
+// If a mend has other bits, going by them would change an answer, and going by the built-in ones
+// would get a rollover wrong.
 fn start_tally(known: Catalog, recipe: Recipe) -> Tally {
   bits = known.unmended_bits(recipe)
-  if bits != recipe.counter_bits {
-    Log.line(
-      "rescale: warning: --elapsed goes by the built-in {bits}-bit counter, and not by the mend's. For {recipe.counter_bits} bits, give the recipe a name of its own"
-    )
-  }
-
+  if bits != recipe.counter_bits { fail Refusal.other_bits(recipe.counter_bits, bits) }
   Tally(bits)
 }
 

@@ -346,22 +346,22 @@ test "elapsed goes by the counter of a file's recipe" with scenarios {
   })
 }
 
-test "a mend changes no elapsed answer, and other bits get a warning" with scenarios {
+test "a mend changes no elapsed answer, and one with other bits gets none" with scenarios {
   bits = each(24, 32, 48)
   mend = "rtc_ms; mended; ms; {bits}; 32768; *125 (u64) /4096 (u32)"
   command = "convert rtc_ms --elapsed {each("5 4000", "16777215 0", "0 16777216", "0 4294967296")}"
-  warning: Text = if bits == 32 {
-    ""
-  } else {
-    "rescale: warning: --elapsed goes by the built-in 32-bit counter, and not by the mend's."
-      + " For {bits} bits, give the recipe a name of its own\n"
-  }
-
   with_tool(() => {
-    unmended = run_command(command)
-    expect run_with_file(mend, command)
-      == CommandResult { ..unmended, stderr: warning + unmended.stderr }
+    expected = if bits == 32 { run_command(command) } else { other_bits_refusal(bits, 32) }
+    expect run_with_file(mend, command) == expected
   })
+}
+
+fn other_bits_refusal(bits: Int, built_in_bits: Int) -> CommandResult {
+  CommandResult {
+    exit_code: 2,
+    stderr: "rescale: --elapsed can't use a mend whose counter has {bits} bits, where the built-in"
+      + " one has {built_in_bits}. Give the recipe a name of its own\n",
+  }
 }
 
 // Against the built-in counters, the first is narrower, the second wider and the third the same.
@@ -376,11 +376,7 @@ test "elapsed refuses a mend with other bits, even with no readings" with scenar
   (readings, input) = each(("65535 0", ""), ("", "65535\n0\n"), ("", ""))
   with_tool(() => {
     expect run_with_file(mends_file, "convert {name} --elapsed {readings}", input)
-      == CommandResult {
-        exit_code: 2,
-        stderr: "rescale: --elapsed can't use a mend whose counter has {bits} bits, where the built-in"
-          + " one has {built_in_bits}. Give the recipe a name of its own\n",
-      }
+      == other_bits_refusal(bits, built_in_bits)
   })
 }
 
