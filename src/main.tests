@@ -445,6 +445,23 @@ test "an unreadable file is refused by name" with scenarios {
   })
 }
 
+test "a second recipe file is refused" with scenarios {
+  with_tool(() => {
+    write_file("a.txt", "a; tick; ms; 32; 100; *10 (u8)\n")
+    write_file("b.txt", "b; tick; ms; 32; 100; *10 (u64)\n")
+    result = run_command("check 1d --recipes a.txt --recipes b.txt")
+    expect result is CommandResult { exit_code: 2, stdout: "", .. }
+    expect result.stderr.contains("--recipes")
+  })
+}
+
+test "of a repeated --round or --bits, the last is used" with scenarios {
+  with_tool(() => {
+    expect run_command("convert rtc_ms 2048 --round down --bits 1 --round up --bits 8")
+      == CommandResult { stdout: "63\n" }
+  })
+}
+
 test "a file's limit isn't printed if the C code disagrees" with scenarios {
   with_tool(() => {
     Legacy.run.answer_next(3)
