@@ -403,16 +403,18 @@ test "elapsed gives what the device really gained, or else nothing" (bits: Bits,
   })
 }
 
+const every_command: List<Text> = [
+  "list",
+  "limits",
+  "explain tick_ms",
+  "compare tick_ms 1",
+  "convert tick_ms 1",
+  "check 1s tick_ms",
+]
+
 test "a bad mend refuses the file, even if it isn't used" with scenarios {
   file = "# A slip in a mend\n\nrtc_ms; watch crystal; ms; 32; 32768; *1000 (u64) /32786 (u32)\n"
-  command = each(
-    "list",
-    "limits",
-    "explain tick_ms",
-    "compare tick_ms 1",
-    "convert tick_ms 1",
-    "check 1s tick_ms",
-  )
+  command = each(every_command)
   with_tool(() => {
     expect run_with_file(file, command) == CommandResult {
       exit_code: 2,
@@ -452,6 +454,40 @@ test "a second recipe file is refused" with scenarios {
     result = run_command("check 1d --recipes a.txt --recipes b.txt")
     expect result is CommandResult { exit_code: 2, stdout: "", .. }
     expect result.stderr.contains("--recipes")
+  })
+}
+
+// One use of --recipes. With so few files, the same one is often named twice.
+data Naming { file: FileName, is_joined: Bool, is_before_command: Bool }
+type FileName = a | b | c
+type Namings = List<Naming> where it.size <= 4
+
+test "every file that's named is read, or the command is refused" (namings: Namings)
+    with scenarios {
+  var line: Text = each(every_command)
+  for naming in namings {
+    option = "--recipes{if naming.is_joined { "=" } else { " " }}{naming.file}.txt"
+    line = if naming.is_before_command { "{option} {line}" } else { "{line} {option}" }
+  }
+
+  with_tool(() => {
+    for file in FileName.all {
+      write_file("{file}.txt", "{file}; tick; ms; 32; 100; *10 (u64)")
+    }
+
+    result = run_command(line)
+    if namings.size > 1 {
+      expect result is CommandResult { exit_code: 2, stdout: "", .. }
+      expect result.stderr.contains("--recipes")
+    } else {
+      expect result.exit_code == 0
+    }
+
+    // A bad line shows whether a file is read.
+    for naming in namings {
+      write_file("{naming.file}.txt", "not a recipe")
+      expect run_command(line) is CommandResult { exit_code: 2, stdout: "", .. }
+    }
   })
 }
 
