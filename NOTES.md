@@ -35,6 +35,7 @@ The owner has settled three others:
     says plain "ok", every old answer in that time is right too.
 11. With `--elapsed`, a rollover between two readings neither loses a count nor adds one, with no exception
     for a mend.
+12. Every recipe in a file that I name is read, or the command is refused.
 
 ## Other rules
 - A step stores its result in a variable of 8, 16, 32 or 64 bits, so a division can overflow too.
@@ -59,7 +60,9 @@ The owner has settled three others:
 - `convert` carries on after an overflow, but stops at the first line that isn't a count, even a blank
   one. Spaces around a count are ignored on standard input, but not in an argument. A count is plain
   digits, without the commas that the reports print.
-- One bad line refuses a whole recipe file, whatever the command. Of two `--recipes`, the last is used.
+- One bad line refuses a whole recipe file, whatever the command.
+- A second `--recipes` is refused even if it names the same file. Of two `--round` or `--bits`, the last
+  is used.
 - A recipe's line has to be UTF-8, but a comment needn't be, and may be indented. A byte order mark is
   ignored. Tabs count as spaces, and steps may have more than one space between their words.
 - A number in a recipe file is plain decimal digits, even if it begins with 0. A decimal rate has a digit

@@ -80,8 +80,9 @@ limit is from the exact one, rounded down. The real loss may be less.
       450    1,000 mL  1,000 mL  right
 
 ## Your own recipes
-Every command takes `--recipes FILE`. A line has six fields, none empty: name, what's counted, unit,
-counter bits, rate and steps. Blank lines, lines that begin with # and spaces around fields are ignored.
+Every command takes one `--recipes FILE`, and refuses a second. A line has six fields, none empty: name,
+what's counted, unit, counter bits, rate and steps. Blank lines, lines that begin with # and spaces around
+fields are ignored.
 
     # team.txt
     bios_ms; BIOS tick; ms; 32; 18.2; *10000 (u32) /182 (u32)
@@ -182,6 +183,7 @@ exit code 101.
 - That `--elapsed` accepts every reading that the counter can hold, puts each into one total, once and in
   order, and stops at one that it refuses.
 - That `--elapsed` refuses a mend with other bits even with no readings, and refuses no other recipe.
+- That a second `--recipes` is refused.
 - Reading a recipe file: splitting it into lines, fields and steps, each step's `*` or `/` and its width,
   putting each number in its place, which lines are refused, and the recipes' order. For generated
   recipes, each command prints the same from a file as from the tables.

@@ -213,8 +213,18 @@ fn run(options: Options) -> Outcome {
   :fine
 }
 
+// cli keeps only the last file. Its `reject_repeats` would refuse a second --round or --bits too.
+fn read_options() -> Options {
+  options = cli.read<Options>("rescale")
+  if Env.args().count(arg => arg == "--recipes" or arg.starts_with("--recipes=")) > 1 {
+    fail cli.invalid("rescale", "--recipes can be given only once")
+  }
+
+  options
+}
+
 fn main() -> u8 {
-  options = cli.read<Options>("rescale") catch e { return cli.report(e) }
+  options = read_options() catch e { return cli.report(e) }
   outcome = run(options) catch e {
     return io.report(if e is Unconfirmed(_) { 3 } else { 2 }, "rescale: {e}")
   }
