@@ -59,6 +59,17 @@ expect_refused 32 '100, 1' 'DIV(14318180 / 12.0, U32)'
 row whole 32 '2.4e9, 1' 'MUL(1e9, U64)' | build_with_rows || stop "$(cat build_log)"
 [ "$(./rescale convert whole 3)" = 3000000000 ]
 
+# Nor may it become another number. The build has to fail, and show the line.
+expect_line_refused() {
+  if row slip "$@" | build_with_rows; then stop "a number that changes was accepted: $(cat rows)"; fi
+  grep -qFf rows build_log || stop "the build didn't show the line: $(cat rows build_log)"
+}
+
+expect_line_refused 48 '4300*1000*1000, 1' 'MUL(10, U64)'
+expect_line_refused 32 '100, 1' 'MUL(1000000*1000000, U64)'
+expect_line_refused 32 '100, 1' 'MUL(18446744073709551626, U32)'
+expect_line_refused 32 '100, 1' 'MUL(-10, U32)'
+
 # A recipe that means nothing stops the program before it prints anything.
 expect_stopped() {
   row broken "$@" | build_with_rows || stop "$(cat build_log)"
