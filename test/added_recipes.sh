@@ -70,6 +70,35 @@ expect_line_refused 32 '100, 1' 'MUL(1000000*1000000, U64)'
 expect_line_refused 32 '100, 1' 'MUL(18446744073709551626, U32)'
 expect_line_refused 32 '100, 1' 'MUL(-10, U32)'
 
+# Each way that README.md says is caught, in each place where a row has a number.
+for slip in 4.73 1e20 -1e3 -1 -4294967296 '2000000000+2000000000' '65536*65537' '4300000000*4300000000' \
+  '1<<31' '5<<30' '1<<40' '1u<<32' 18446744073709551616 18446744073709551648u 0x10000000000000020; do
+  expect_line_refused "$slip" '100, 1' 'MUL(10, U32)'
+  expect_line_refused 32 "$slip, 1" 'MUL(10, U32)'
+  expect_line_refused 32 "100, $slip" 'MUL(10, U32)'
+  expect_line_refused 32 '100, 1' "MUL($slip, U32)"
+  expect_line_refused 32 '100, 1' "DIV($slip, U32)"
+done
+
+expect_line_refused 4294967328 '100, 1' 'MUL(10, U32)'
+
+# Numbers that are written as README.md says arrive whole: the answers are those from a recipe file.
+{
+  row fast 48 '4300000000, 1' 'MUL(1000000000000, U64)'
+  row dose 32 '1000, 60' 'MUL(10, U32)'
+  row most 64 '9223372036854775807, 9223372036854775808u' 'DIV(18446744073709551615u, U64)'
+} | build_with_rows || stop "$(cat build_log)"
+cat > team.txt << END
+fast; added; ms; 48; 4300000000; *1000000000000 (u64)
+dose; added; ms; 32; 1000/60; *10 (u32)
+most; added; ms; 64; 9223372036854775807/9223372036854775808; /18446744073709551615 (u64)
+END
+for recipe in fast dose most; do
+  ./rescale explain $recipe > out
+  ./rescale explain $recipe --recipes team.txt > expected
+  cmp -s expected out || stop "a number changed in the tables: $(diff expected out)"
+done
+
 # A recipe that means nothing stops the program before it prints anything.
 expect_stopped() {
   row broken "$@" | build_with_rows || stop "$(cat build_log)"
