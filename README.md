@@ -6,8 +6,7 @@ instead, and finds the first count at which each old conversion goes wrong.
 
 To build it, with a C compiler at hand, run `stet build -o tmp/rescale`. The program needs the folder
 rescale.foreign beside it. To try a recipe, put it in a file (see "Your own recipes"). To build one in,
-add it to the tables in legacy/convert.c and build again. There its numbers have to be whole, or the
-build fails, so write a rate of 18.2 Hz as 182 counts in 10 seconds.
+see "Building a recipe in".
 
 ## Converting
 `rescale list` shows each recipe's old steps, and the ratio that they reduce to. `convert` prints a
@@ -98,6 +97,26 @@ fields are ignored.
   takes its place. It has to have the same unit and reduced ratio.
 - One bad line refuses the whole file. The message gives the first one's number, and what's wrong.
 
+## Building a recipe in
+Add it to the tables in legacy/convert.c, and build again. A rate there is two whole numbers: so many
+counts, in so many seconds. **Write 1000 counts a minute as `1000, 60`,** and 18.2 Hz as `182, 10`.
+
+It's safest to write each number out in plain digits, with a `u` after one that's above
+9223372036854775807. Any warning from the C compiler fails the build, which shows the line. That catches:
+- a number with a fraction, such as `18.2` or `14318180 / 12.0`
+- a negative number, such as `-10`
+- a number that's too large for its place, such as `18446744073709551626` or `1e20`
+- signed arithmetic that overflows, such as `4300*1000*1000`, `1000000*1000000` or `1<<40`
+
+**The build can't catch** a slip that's ordinary C. The old module holds the changed number, and every
+answer goes by it:
+- Dividing whole numbers drops the remainder, so `1000/60` is 16. With that rate, `check` can say "ok" of
+  a recipe that overflows. Only a recipe file takes it as a fraction.
+- Unsigned arithmetic wraps, so `4300u*1000*1000` is 5,032,704, and `-10u` is 4,294,967,286. A cast can
+  cut a number too.
+- A number with a point or an exponent keeps about 16 digits, so `9007199254740993.0` is 1 too low.
+- A leading 0 means octal, so `010` is 8. And `10^6` isn't a power, but 12.
+
 ## Checking a service life
 `rescale check TIME [RECIPES...]` says whether each recipe lasts for that long. With no names it checks
 the file's recipes, or with no file the built-in ones. TIME is one argument, of whole numbers with the
@@ -176,6 +195,7 @@ exit code 101.
 - The C module and its glue, including that they match the description at other counts, and after a
   wrap. For added steps of every kind and size, the old answers are compared with those of the module
   built by itself.
+- Which slips in the tables fail the build. That's up to the C compiler, and was tried with gcc.
 - That the loss bound is as low as it can be for one division, if the counts go high enough. The proof
   would allow any higher one.
 - Reading counts, finding a recipe by its name, passing those on unchanged, printing one line for each

@@ -1,7 +1,10 @@
 // The C side of legacy.stet. It only translates types: the tables and the arithmetic are in legacy/.
-// The tables hold whole numbers. C would cut a rate of 18.2 to 18 unseen, so the build refuses that.
+// C changes a number that doesn't fit, such as 18.2, -10 or 4300*1000*1000, and at most warns. So any
+// warning about the tables fails the build. They're checked by themselves, since the flags on the cc line
+// also apply to the code that stet generates.
 // files: legacy
-// cc: -Werror=float-conversion -Ilegacy legacy/convert.c
+// run in legacy: ${CC:-cc} -fsyntax-only -Wconversion -Werror convert.c
+// cc: -Ilegacy legacy/convert.c
 #include "convert.h"
 #include "stet.h"
 
