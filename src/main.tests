@@ -440,6 +440,28 @@ test "only the first bad line is reported" with scenarios {
   })
 }
 
+test "a file whose lines end in CR alone is refused" with scenarios {
+  file = "{each("# mine", "a; t; ms; 32; 100; *10 (u32)")}\rtick_ms; t; ms; 32; 100; *10 (u8)\r"
+  with_tool(() => {
+    expect run_with_file(file, "check 1d tick_ms") == CommandResult {
+      exit_code: 2,
+      stderr: "rescale: line 1 of the recipe file: it has a CR inside it, and lines have to end in"
+        + " LF or CR LF\n",
+    }
+  })
+}
+
+test "a control character is refused in a recipe, but not in a comment" with scenarios {
+  file = "# \u{1b}[1mours\r\na;\ttick\t; ms; 32; 100; *10 (u32)\r\n"
+    + "b; tick; m\u{1b}[8ms; 32; 100; *10 (u32)\r\n"
+  with_tool(() => {
+    expect run_with_file(file, "explain b") == CommandResult {
+      exit_code: 2,
+      stderr: "rescale: line 3 of the recipe file: it has the control character U+001B\n",
+    }
+  })
+}
+
 test "an unreadable file is refused by name" with scenarios {
   with_tool(() => {
     expect run_command("list --recipes gone.txt")
