@@ -69,3 +69,37 @@ test "the first bad line is given, of whatever kind, and every line is counted" 
   file = concat(["# ours\r\n\r\n{line_for("a")}\n", bad[each(0..4)], "\n", bad[each(0..4)]])
   expect catalog_of(file) fails BadLine { number: 4, .. }
 }
+
+type LineKind = recipe | comment | blank
+type Lines = List<(LineKind, LineEnd)> where it.size <= 6
+
+table LineEnd | bytes: Str {
+  lf          | "\n"
+  cr_lf       | "\r\n"
+  cr          | "\r"
+  cr_cr_lf    | "\r\r\n"
+  lf_cr       | "\n\r"
+}
+
+test "however its lines end, every recipe is read or the file is refused" (lines: Lines) {
+  var file = "", written = List<Text>()
+  for at, (kind, end) in lines {
+    match kind {
+      :recipe => {
+        written.push("r{at}")
+        file.add(line_for("r{at}"))
+      }
+      :comment => file.add("# ours")
+      :blank => file.add(" ")
+    }
+
+    file.add(end.bytes)
+  }
+
+  catalog = catalog_of(file) catch _ {
+    expect lines.any(((_, end)) => end is :cr)
+    return
+  }
+
+  expect names(catalog.own_recipes()) == written
+}

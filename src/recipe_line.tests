@@ -121,3 +121,16 @@ test "any recipe is read back as it was written" (bits: Bits, rate: Rate, steps:
 test "any field is read or refused, with no panic" (at: u8, field: Text) {
   _ = parse(with_field(at % 6, field)) catch _ {}
 }
+
+// Unicode's control characters are all below U+00A0.
+test "no control character but tab is accepted, anywhere inside a line" {
+  line = "a; tick; ms; 32; 100; *10 (u32) /3 (u8)"
+  for code in u32(0)..=0xff {
+    inserted = "{Char.of(code) else panic("not a character")}"
+    if inserted.has_controls() and inserted != "\t" {
+      for at in 1..line.size { expect parse(line[..at] + inserted + line[at..]) fails _ }
+    } else if inserted != ";" {
+      expect parse(with_field(2, "m{inserted}s")).unit == "m{inserted}s"
+    }
+  }
+}
