@@ -65,6 +65,8 @@ The owner has settled three others:
   is used.
 - A recipe's line has to be UTF-8, but a comment needn't be, and may be indented. A byte order mark is
   ignored. Tabs count as spaces, and steps may have more than one space between their words.
+- The control characters are U+0000 to U+001F and U+007F to U+009F. The blank space at a line's ends is
+  spaces, tabs, CRs and form feeds. A comment runs to the next LF, even past a form feed, U+0085 or U+2028.
 - A number in a recipe file is plain decimal digits, even if it begins with 0. A decimal rate has a digit
   on each side of its point, and every zero counts toward its 19 digits.
 - A mend has to keep the built-in recipe's unit and reduced ratio. It may change what's counted, the

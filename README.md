@@ -95,6 +95,8 @@ fields are ignored.
   are 1 to 18446744073709551615.
 - The file's recipes follow the built-in ones. A line with a built-in recipe's name is a *mend*, and
   takes its place. It has to have the same unit and reduced ratio.
+- Lines end in LF or CR LF. Blank space at a line's two ends, CR included, is ignored. In what's left, a CR
+  makes any line bad, even a comment. In a recipe's line, so does any other control character but tab.
 - One bad line refuses the whole file. The message gives the first one's number, and what's wrong.
 
 ## Building a recipe in

@@ -54,7 +54,16 @@ pub fn Catalog.read(take built_in: List<Recipe>, file: [u8]) -> Catalog {
   for untrimmed in contents.split('\n') {
     number += 1
     line = untrimmed.trim()
-    if line.is_empty() or line.starts_with("#") { continue }
+    if line.is_empty() { continue }
+    if line.starts_with("#") {
+      // An editor may show what follows a CR as another line, which could be a recipe.
+      if line.has('\r') {
+        fail BadLine { number, problem: :malformed(:control_character('\r')) }
+      }
+
+      continue
+    }
+
     recipe = recipe_line.parse(line) catch e { fail BadLine { number, problem: :malformed(e) } }
     catalog.add(recipe) catch problem { fail BadLine { number, problem } }
   }

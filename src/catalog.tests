@@ -28,6 +28,20 @@ test "a byte order mark, and a comment in another encoding, are ignored" {
   expect catalog_of(file).find("a") is not none
 }
 
+test "a CR is ignored at a line's ends, and refused inside it" {
+  line: Text = each(line_for("a"), "# a comment")
+  expect catalog_of("\r \r{line}\r \r\n").all() == catalog_of(line).all()
+  expect catalog_of("\n{line.replace(" ", "\r")}") fails BadLine {
+    number: 2,
+    problem: :malformed(:control_character('\r')),
+  }
+}
+
+test "a file in UTF-16 is refused for that, and not for its CRs" {
+  file = concat([[0xff, 0xfe], "#\0\r\0\n\0"])
+  expect catalog_of(file) fails BadLine { number: 1, problem: :malformed(:not_utf8) }
+}
+
 test "a mend takes the built-in recipe's place" {
   catalog = catalog_of("{line_for("a")}\n{rtc_mend}")
   expect names(catalog.all()) == names(Legacy.recipes()) + ["a"]

@@ -9,6 +9,7 @@ const max_decimal_digits = 19
 // Fields and steps are numbered from 1.
 pub type Problem =
   | not_utf8
+  | control_character(Char)
   | field_count(Int)
   | empty_field(Int)
   | bad_name
@@ -22,6 +23,8 @@ pub Problem is Shown {
     most = u64.max_value()
     match self {
       :not_utf8 => "it isn't UTF-8 text"
+      :control_character('\r') => "it has a CR inside it, and lines have to end in LF or CR LF"
+      :control_character(c) => "it has the control character U+{Int(c).hex(4).upper_ascii()}"
       :field_count(count) => "expected 6 fields (name; what's counted; unit; counter bits; rate; steps), but found {count}"
       :empty_field(number) => "field {number} is empty"
       :bad_name => "a name can have only ASCII letters, digits and underscores"
@@ -35,6 +38,10 @@ pub Problem is Shown {
 
 pub fn parse(line: [u8]) -> Recipe {
   text = line.utf8() else fail Problem.not_utf8
+  for c in text.chars {
+    if is_control(c) and c != '\t' { fail Problem.control_character(c) }
+  }
+
   fields = text.split(';').map(field => field.trim())
   [name, source, unit, bits, rate, steps] = fields else fail Problem.field_count(fields.size)
   if fields.find_where(field => field.is_empty()) is some(at) { fail Problem.empty_field(at + 1) }
@@ -49,6 +56,8 @@ pub fn parse(line: [u8]) -> Recipe {
     steps: parse_steps(steps),
   }
 }
+
+fn is_control(c: Char) -> Bool { c is '\u{0}'..='\u{1f}' | '\u{7f}'..='\u{9f}' }
 
 // Whether the text is just digits, and they spell this number.
 spec fn spells(text: [u8], number: Int) -> Bool {
