@@ -606,6 +606,24 @@ test "check refuses a bad time" with scenarios {
   })
 }
 
+test "check refuses a number that has a comma and begins with 0" with scenarios {
+  time = each("0,500d", "00,001d", "01,000d", "1y 0,500d")
+  with_tool(() => {
+    result = run_command("check '{time}' tick_ms")
+    expect result is CommandResult { exit_code: 2, stdout: "", .. }
+    expect result.stderr.contains(time)
+  })
+}
+
+test "check takes a number that has just a comma, or just a leading 0" with scenarios {
+  with_tool(() => {
+    expect run_with_file(mends_file, "check '1,000h 05m' tick_ms") == CommandResult {
+      exit_code: 1,
+      stdout: "tick_ms: fails after 10m 55s, when the counter rolls over\n",
+    }
+  })
+}
+
 test "check prints nothing if any name is unknown" with scenarios {
   with_tool(() => {
     expect run_command("check 1d tick_ms furlongs") == CommandResult {
