@@ -85,4 +85,18 @@ test "any printed time is read back, with or without its commas" (count: u64, ra
   expect parse(printed.replace(",", "")) == total
 }
 
+// The number that's spelled in plain digits, or just as a report prints it.
+fn number_spelled(text: Str) -> Nat? {
+  value = Int(try text.replace(",", "").to_u64())
+  if text.has(',') and text != value.with_commas() { none } else { Nat.from_u64(u64(value)) }
+}
+
+test "any nine or fewer of 0, 5 and comma are read as they're spelled, or else refused" {
+  var texts: List<Text> = [""]
+  for _ in 0..9 {
+    texts = texts.flat_map(text => [text + "0", text + "5", text + ","])
+    expect texts.filter(text => parse("{text}ns") != number_spelled(text)) == []
+  }
+}
+
 test "any text is read or refused, with no panic" (text: Text) { _ = parse(text) }
