@@ -73,5 +73,4 @@ The owner has settled three others:
   counter's bits and the rate, and the reports then go by the mend's.
 - `check` compares times exactly, so a recipe can last for longer than the time that `limits` prints.
   Past the count where the search gave up, it gives the loss bound, and never plain "ok".
-- A TIME uses each unit at most once, and its numbers may be of any size, as in "1h 90m". A number that
-  has commas needs them just where a report puts them, so "1,5d" is refused.
+- A TIME uses each unit at most once, and its numbers may be of any size, as in "1h 90m".

@@ -122,7 +122,9 @@ answer goes by it:
 ## Checking a service life
 `rescale check TIME [RECIPES...]` says whether each recipe lasts for that long. With no names it checks
 the file's recipes, or with no file the built-in ones. TIME is one argument, of whole numbers with the
-units y, d, h, m, s, ms, us and ns, largest first. Any time that a report prints will do.
+units y, d, h, m, s, ms, us and ns, largest first. Any time that a report prints will do. A number
+with a comma has to be just as a report would print it, and so can't begin with 0. `1,000h` and `05m` are
+fine, but `1,5d` and `0,500d` are refused.
 
     $ rescale check "1d 12h" tick_ms water_ml rtc_ms acpi_us
     tick_ms: ok

@@ -138,13 +138,11 @@ pub fn parse(text: Str) -> Nat? {
 
 fn parse_part(word: Str) -> Part? {
   symbol_at = try word.bytes.find_where(c => c.is_letter())
-  number = word[..symbol_at]
-  digits = number.replace(",", "")
-
-  // A comma in any other place may be a decimal comma, and "1,5d" mustn't be read as 15 days.
-  if number != digits and number != digits.with_commas() { return none }
-  Part {
-    amount: try Nat.parse_decimal(digits, system.no_limit),
+  part = Part {
+    amount: try Nat.parse_decimal(word[..symbol_at].replace(",", ""), system.no_limit),
     unit: try Unit.all.first_where(unit => unit.symbol == word[symbol_at..]),
   }
+
+  // A comma that a report wouldn't print may be a decimal comma, as in "1,5d" or "0,500d".
+  if word.has(',') and word != part.text() { none } else { part }
 }
