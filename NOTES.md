@@ -1,11 +1,11 @@
 # Notes
 
 ## Open questions about the spec
-- **Is a number above 18446744073709551615 a reading?** It has never been a count, so `--elapsed` treats
-  it as `convert` does. On standard input the message gives its line's number. As an argument it's
-  refused before anything is printed.
+- **Should a comment be refused if it has a form feed, U+0085 or U+2028 inside it?** Some editors start a
+  new line there, so a recipe after one could look as if it's read. The owner named only CR for comments,
+  so such a comment runs on to the next LF.
 
-The owner has settled three others:
+The owner has settled these, and README.md has the others:
 - **A recipe has one confirmed limit,** the lowest of its steps' counts. The other steps' counts are
   shown beside it. Where an earlier step has wrapped by then, the count is worded as "would overflow",
   once the earlier steps are widened. A step that's shown as overflowing "at" a count is the first to
@@ -66,7 +66,7 @@ The owner has settled three others:
 - A recipe's line has to be UTF-8, but a comment needn't be, and may be indented. A byte order mark is
   ignored. Tabs count as spaces, and steps may have more than one space between their words.
 - The control characters are U+0000 to U+001F and U+007F to U+009F. The blank space at a line's ends is
-  spaces, tabs, CRs and form feeds. A comment runs to the next LF, even past a form feed, U+0085 or U+2028.
+  spaces, tabs, CRs and form feeds.
 - A number in a recipe file is plain decimal digits, even if it begins with 0. A decimal rate has a digit
   on each side of its point, and every zero counts toward its 19 digits.
 - A mend has to keep the built-in recipe's unit and reduced ratio. It may change what's counted, the

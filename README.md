@@ -21,6 +21,10 @@ line for each count that it's given, or else for each line of standard input.
 `--round` is `down` (the default, as in the old code), `up`, `half-down`, `half-up` or `half-even`.
 `--bits` is how wide a result may be, from 1 to the default of 64.
 
+A number above 18446744073709551615 isn't a count, with `--elapsed` or without. As an argument, it's refused
+before any line is printed. On standard input, it stops the run at its line. The last line there needs no
+line end, so **input that's cut short may go unnoticed:** `3000` cut to `30` is still a count.
+
 With `--elapsed`, the counts are successive readings of the recipe's counter, as in a device's log. Each
 line is what the counts gained since the first reading convert to.
 
@@ -30,7 +34,8 @@ line is what the counts gained since the first reading convert to.
     100
     100
 
-- A reading that's lower than the one before it means that the counter rolled over once.
+- A reading that's lower than the one before it means that the counter rolled over once. So **a
+  reading out of order counts as a rollover,** with no warning, and adds a whole turn to every later line.
 - **A whole turn of the counter between two readings can't be seen,** and is left out of every later
   line. So read the counter more often than it rolls over. `explain` says how soon that can be, which for
   `acpi_us` is 4s 686ms.
@@ -94,14 +99,19 @@ fields are ignored.
 - There are 1 to 32 steps, written as `list` prints them. Operands, whole rates and a fraction's parts
   are 1 to 18446744073709551615.
 - The file's recipes follow the built-in ones. A line with a built-in recipe's name is a *mend*, and
-  takes its place. It has to have the same unit and reduced ratio.
+  takes its place. It has to have the same unit and reduced ratio. It may state another rate, which is
+  trusted, so a slip there changes the times that are printed and what `check` says.
 - Lines end in LF or CR LF. Blank space at a line's two ends, CR included, is ignored. In what's left, a CR
   makes any line bad, even a comment. In a recipe's line, so does any other control character but tab.
+- The last line needs no line end, so a file that's cut short, as after a step, may go unnoticed.
 - One bad line refuses the whole file. The message gives the first one's number, and what's wrong.
 
 ## Building a recipe in
 Add it to the tables in legacy/convert.c, and build again. A rate there is two whole numbers: so many
 counts, in so many seconds. **Write 1000 counts a minute as `1000, 60`,** and 18.2 Hz as `182, 10`.
+
+Names in the tables should differ, though the build doesn't check that. Text there has to be UTF-8, or else
+every command stops with exit code 101.
 
 It's safest to write each number out in plain digits, with a `u` after one that's above
 9223372036854775807. Any warning from the C compiler fails the build, which shows the line. That catches:

@@ -331,6 +331,13 @@ test "elapsed stops at a line that isn't a count" with scenarios {
   })
 }
 
+test "elapsed prints nothing if an argument is too large to be a count" with scenarios {
+  with_tool(() => {
+    expect run_command("convert cycle_ns --elapsed 0 24 18446744073709551616")
+      is CommandResult { exit_code: 2, stdout: "", .. }
+  })
+}
+
 test "only convert takes --elapsed" with scenarios {
   command = each("list", "limits", "explain tick_ms", "compare tick_ms 1", "check 1s")
   with_tool(() => {
