@@ -1,11 +1,7 @@
 # Notes
 
 ## Open questions about the spec
-- **Should a comment be refused if it has a form feed, U+0085 or U+2028 inside it?** Some editors start a
-  new line there, so a recipe after one could look as if it's read. The owner named only CR for comments,
-  so such a comment runs on to the next LF.
-
-The owner has settled these, and README.md has the others:
+There are none. The owner has settled these, and README.md has the others:
 - **A recipe has one confirmed limit,** the lowest of its steps' counts. The other steps' counts are
   shown beside it. Where an earlier step has wrapped by then, the count is worded as "would overflow",
   once the earlier steps are widened. A step that's shown as overflowing "at" a count is the first to

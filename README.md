@@ -103,6 +103,8 @@ fields are ignored.
   trusted, so a slip there changes the times that are printed and what `check` says.
 - Lines end in LF or CR LF. Blank space at a line's two ends, CR included, is ignored. In what's left, a CR
   makes any line bad, even a comment. In a recipe's line, so does any other control character but tab.
+- A comment runs to the next LF, even past a form feed, U+0085 or U+2028. So a recipe after one of those
+  isn't read, though an editor may show it on a line of its own.
 - The last line needs no line end, so a file that's cut short, as after a step, may go unnoticed.
 - One bad line refuses the whole file. The message gives the first one's number, and what's wrong.
 

@@ -37,6 +37,11 @@ test "a CR is ignored at a line's ends, and refused inside it" {
   }
 }
 
+test "a comment runs to the next LF, past whatever else an editor may end a line at" {
+  file = "# ours{each("\u{c}", "\u{85}", "\u{2028}")}{line_for("a")}\n{line_for("b")}"
+  expect names(catalog_of(file).own_recipes()) == ["b"]
+}
+
 test "a file in UTF-16 is refused for that, and not for its CRs" {
   file = concat([[0xff, 0xfe], "#\0\r\0\n\0"])
   expect catalog_of(file) fails BadLine { number: 1, problem: :malformed(:not_utf8) }
