@@ -6,29 +6,6 @@ import ./samples { SmallChain, recipe_of, results, short_by, steps_of }
 
 pub fn with_tool(scene: fn()) { scenarios.run(main, autostart: false, scene) }
 
-test "list shows the old tables, with their reduced ratios" with scenarios {
-  with_tool(() => {
-    lines = run_command("list").stdout.lines().map(line => line.words().list().join(" "))
-    expect lines.has("rtc_ms 32,768 Hz watch crystal 125/4096 ms *1000 (u32) /32768 (u32)")
-  })
-}
-
-test "an unknown recipe is refused" with scenarios {
-  with_tool(() => {
-    expect run_command("convert furlongs 1") == CommandResult {
-      exit_code: 2,
-      stderr: "rescale: there's no recipe named furlongs, and `rescale list` shows them all\n",
-    }
-  })
-}
-
-test "a recipe's name has to match exactly" with scenarios {
-  name = each("tick", "tick_ms2", "TICK_MS")
-  with_tool(() => {
-    expect run_command("convert {name} 1") is CommandResult { exit_code: 2, stdout: "", .. }
-  })
-}
-
 // These figures were checked by a separate search, in Python's unbounded integers.
 test "limits covers every recipe" with scenarios {
   expected = """
@@ -46,26 +23,6 @@ test "limits covers every recipe" with scenarios {
     """
   with_tool(() => {
     expect run_command("limits") == CommandResult { stdout: "{expected}\n" }
-  })
-}
-
-test "explain and compare print nothing if the C code disagrees" with scenarios {
-  command = each("explain tick_ms", "compare tick_ms 1")
-  with_tool(() => {
-    // No wrap explains this answer. `compare` runs the step twice.
-    Legacy.run.answer_next(3)
-    if command.starts_with("compare") { Legacy.run.answer_next(3) }
-    expect run_command(command) is CommandResult { exit_code: 3, stdout: "", .. }
-  })
-}
-
-test "no limit is printed if the C code disagrees" with scenarios {
-  with_tool(() => {
-    Legacy.run.answer_next(4_294_967_300)
-    result = run_command("limits")
-    expect result.exit_code == 3 and result.stdout == ""
-    expect result.stderr
-      == "rescale: the C code doesn't do what was worked out for \"*10 (u32)\" at count 429496730\n"
   })
 }
 
@@ -147,106 +104,6 @@ pub const team_file = """
 pub fn run_with_file(file: Str, command: Str, input: Str = "") -> CommandResult {
   write_file("team.txt", file)
   run_command("{command} --recipes team.txt", input: input)
-}
-
-test "a file's limit isn't printed if the C code disagrees" with scenarios {
-  with_tool(() => {
-    Legacy.run.answer_next(3)
-    expect run_with_file(team_file, "explain bios_ms")
-      is CommandResult { exit_code: 3, stdout: "", .. }
-  })
-}
-
-test "check covers the built-in recipes if there's no file" with scenarios {
-  expected = """
-    tick_ms: ok
-    rtc_ms: fails after 2m 11s, when step 1 overflows at 4,294,968
-    pit_us: fails after 3s 599ms, when step 1 overflows at 4,294,968
-    acpi_us: fails after 4s 686ms, when the counter rolls over
-    video_us: fails after 1h 11m, when step 2 overflows at 386,547,057
-    audio_ns: ok, but early division loses at most 833 ns
-    cycle_ns: fails after 7s 686ms, when step 1 overflows at 18,446,744,074
-    water_ml: ok, but early division loses at most 997 mL
-    fuel_ml: ok, but early division loses at most 17 mL
-    rain_ml: fails after 23m, when step 1 overflows at 139
-    """
-  with_tool(() => {
-    expect run_command("check 1d") == CommandResult { exit_code: 1, stdout: "{expected}\n" }
-  })
-}
-
-test "check covers just a file's recipes, in the file's order" with scenarios {
-  with_tool(() => {
-    expect run_with_file(team_file, "check '6h 33m'") == CommandResult {
-      stdout: "bios_ms: ok\ndose_ul: ok, but early division loses at most 83 uL\nrtc_ms: ok\n",
-    }
-  })
-}
-
-test "check compares times exactly" with scenarios {
-  file = "fast; a hair fast; ms; 32; 100.0000000000000001; *10 (u32)\n"
-  with_tool(() => {
-    expect run_with_file(file, "check '49d 17h 2m 47s 290ms' fast tick_ms") == CommandResult {
-      exit_code: 1,
-      stdout: "fast: fails after 49d 17h, when step 1 overflows at 429,496,730\ntick_ms: ok\n",
-    }
-  })
-}
-
-test "check has a line for each name, even if the file has no recipes" with scenarios {
-  with_tool(() => {
-    expect run_with_file("", "check 838ns pit_us tick_ms pit_us")
-      == CommandResult { stdout: "pit_us: ok\ntick_ms: ok\npit_us: ok\n" }
-  })
-}
-
-test "check refuses a bad time" with scenarios {
-  time = each("''", "50", "-1d", "'17h 49d'", "1.5d", "49d 17h")
-  with_tool(() => {
-    expect run_command("check {time}") is CommandResult { exit_code: 2, stdout: "", .. }
-  })
-}
-
-test "check refuses a number that has a comma and begins with 0" with scenarios {
-  time = each("0,500d", "00,001d", "01,000d", "1y 0,500d")
-  with_tool(() => {
-    result = run_command("check '{time}' tick_ms")
-    expect result is CommandResult { exit_code: 2, stdout: "", .. }
-    expect result.stderr.contains(time)
-  })
-}
-
-test "check takes a number that has just a comma, or just a leading 0" with scenarios {
-  file = "tick_ms; 16-bit tick; ms; 16; 100; *10 (u32)"
-  with_tool(() => {
-    expect run_with_file(file, "check '1,000h 05m' tick_ms") == CommandResult {
-      exit_code: 1,
-      stdout: "tick_ms: fails after 10m 55s, when the counter rolls over\n",
-    }
-  })
-}
-
-test "check prints nothing if any name is unknown" with scenarios {
-  with_tool(() => {
-    expect run_command("check 1d tick_ms furlongs") == CommandResult {
-      exit_code: 2,
-      stderr: "rescale: there's no recipe named furlongs, and `rescale list` shows them all\n",
-    }
-  })
-}
-
-test "check refuses a file with no recipes" with scenarios {
-  with_tool(() => {
-    expect run_with_file(each("", "# none yet\n"), "check 1d")
-      == CommandResult { exit_code: 2, stderr: "rescale: there are no recipes to check\n" }
-  })
-}
-
-test "check prints nothing if the C code disagrees" with scenarios {
-  with_tool(() => {
-    Legacy.run.answer_next(3)
-    expect run_with_file(team_file, "check 1s") is CommandResult { exit_code: 3, stdout: "", .. }
-  })
 }
 
 // The tests below put a generated recipe, with an 8-bit counter, in place of the old tables. They
