@@ -18,6 +18,21 @@ test "compare says why an old answer is wrong" with scenarios {
   })
 }
 
+test "compare shows a loss on one side of the limit, and an overflow on the other" with scenarios {
+  expected = """
+            count        old answer             exact  verdict
+                0              0 mL              0 mL  right
+              449              0 mL            997 mL  short by 997 mL
+              450          1,000 mL          1,000 mL  right
+    1,932,735,599  4,294,967,000 mL  4,294,967,997 mL  short by 997 mL
+    1,932,735,600            704 mL  4,294,968,000 mL  step 2 overflows
+    """
+  with_tool(() => {
+    expect run_command("compare water_ml 0 449 450 1932735599 1932735600")
+      == CommandResult { exit_code: 1, stdout: "{expected}\n" }
+  })
+}
+
 test "compare takes only counts that the counter can hold" with scenarios {
   with_tool(() => {
     expect run_command("compare acpi_us 0 16777215").exit_code == 0

@@ -14,6 +14,15 @@ test "convert rounds down, unless it's asked not to" with scenarios {
   })
 }
 
+test "half-even and half-down differ only at a tie above an odd number" with scenarios {
+  with_tool(() => {
+    expect run_command("convert rtc_ms 2047 2048 2049 6144 --round half-even")
+      == CommandResult { stdout: "62\n62\n63\n188\n" }
+    expect run_command("convert rtc_ms 2047 2048 2049 6144 --round half-down")
+      == CommandResult { stdout: "62\n62\n63\n187\n" }
+  })
+}
+
 test "of a repeated --round or --bits, the last is used" with scenarios {
   with_tool(() => {
     expect run_command("convert rtc_ms 2048 --round down --bits 1 --round up --bits 8")

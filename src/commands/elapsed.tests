@@ -43,6 +43,12 @@ test "elapsed is exact when the total passes 64 bits" with scenarios {
       stdout: "0\n7686143364045646506\n15372286728091293012\n"
         + "overflow: 23058430092136939518 needs 65 bits\n",
     }
+
+    expect run_command("convert cycle_ns --elapsed 10 9 8 7 --round up") == CommandResult {
+      exit_code: 1,
+      stdout: "0\n7686143364045646507\n15372286728091293013\n"
+        + "overflow: 23058430092136939519 needs 65 bits\n",
+    }
   })
 }
 

@@ -18,6 +18,30 @@ const every_command: List<Text> = [
 
 // Files that are accepted.
 
+test "list shows a file's recipes, and a mend in its place" with scenarios {
+  file = """
+    dose_ul; dosing pump; uL; 24; 1000/60; /3 (u32) *125 (u32)
+    rtc_ms; watch crystal, mended; ms; 32; 32768; *125 (u64) /4096 (u32)
+    """
+  expected = """
+    recipe    counts                           each is                old steps
+    tick_ms   100 Hz system tick               10 ms                  *10 (u32)
+    rtc_ms    watch crystal, mended            125/4096 ms            *125 (u64) /4096 (u32)
+    pit_us    PC interval timer                500000/596591 us       *1000 (u32) /1193182 (u32) *1000 (u32)
+    acpi_us   ACPI power timer                 200000/715909 us       *1000000 (u64) /3579545 (u32)
+    video_us  90 kHz video clock               100/9 us               *100 (u64) /9 (u32)
+    audio_ns  48 kHz audio frames              62500/3 ns             *1000 (u64) /48 (u64) *1000 (u64)
+    cycle_ns  2.4 GHz cycle counter            5/12 ns                *1000000000 (u64) /2400000000 (u64)
+    water_ml  water meter, 450 pulses a liter  20/9 mL                /450 (u32) *1000 (u32)
+    fuel_ml   fuel pump, 100 pulses a gallon   473176473/12500000 mL  *231 (u32) /100 (u32) *16387064 (u64) /1000000 (u32)
+    rain_ml   rain gauge, 4.73 mL a tip        473/100 mL             *473 (u16) /100 (u16)
+    dose_ul   dosing pump                      125/3 uL               /3 (u32) *125 (u32)
+    """
+  with_tool(() => {
+    expect run_with_file("{file}\n", "list") == CommandResult { stdout: "{expected}\n" }
+  })
+}
+
 test "limits covers a file's recipes, and a mend in its place" with scenarios {
   expected = """
     recipe        good up to  for       then                   overflows at  after      division loses
@@ -83,6 +107,16 @@ test "a mend changes what compare finds, but not what convert answers" with scen
   })
 }
 
+test "a recipe after a form feed is part of the comment before it" with scenarios {
+  file = "# page one\u{c}a; tick; ms; 32; 100; *10 (u8)\nb; tick; ms; 32; 100; *10 (u64)\n"
+  with_tool(() => {
+    expect run_with_file(file, "check 2y") == CommandResult {
+      exit_code: 1,
+      stdout: "b: fails after 1y 131d, when the counter rolls over\n",
+    }
+  })
+}
+
 test "a recipe gives the same answers from a file as from the tables" (
   chain: SmallChain,
   last: Step,
@@ -121,6 +155,17 @@ test "a bad mend refuses the file, even if it isn't used" with scenarios {
       exit_code: 2,
       stderr: "rescale: line 3 of the recipe file: a mend has to keep the built-in recipe's ratio,"
         + " which is 125/4096 and not 500/16393\n",
+    }
+  })
+}
+
+test "a mend with another unit refuses the file" with scenarios {
+  file = "# A slip in a mend's unit\ntick_ms; tick; us; 32; 100; *10 (u64)\n"
+  with_tool(() => {
+    expect run_with_file(file, "limits") == CommandResult {
+      exit_code: 2,
+      stderr: "rescale: line 2 of the recipe file: a mend has to keep the built-in recipe's unit,"
+        + " which is ms and not us\n",
     }
   })
 }
