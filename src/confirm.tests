@@ -1,8 +1,6 @@
 // These tests call the real C code.
 
-import ./samples { SmallChain, over, steps_of, times }
-
-const any_count = u64.max_value()
+import ./samples { SmallChain, any_count, over, steps_of, times }
 
 test "the step that wraps is found" {
   steps = [times(100), over(9, :uint32)]

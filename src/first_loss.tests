@@ -1,6 +1,4 @@
-import ./samples { SmallChain, over, short_by, steps_of, times }
-
-const any_count = u64.max_value()
+import ./samples { SmallChain, any_count, over, short_by, steps_of, times }
 
 expect search([times(1000), over(32_768)], any_count) == :nowhere
 expect search([over(450), times(1000)], any_count) == :at(1)

@@ -3,7 +3,7 @@
 
 import server/scenarios { CommandResult, run_command, write_file }
 import ./recipes { Step }
-import ./samples { recipe_of, results }
+import ./samples { recipe_of, squeezed_lines }
 
 pub fn with_tool(scene: fn()) { scenarios.run(main, autostart: false, scene) }
 
@@ -30,15 +30,7 @@ pub fn run_on_sample(steps: List<Step>, command: Str) -> CommandResult {
 
 // Each line, with no commas in its numbers and one space between its columns.
 pub fn plain_lines(result: CommandResult) -> List<Text> {
-  result.stdout.replace(",", "").lines().map(line => line.words().list().join(" "))
-}
-
-pub fn is_too_large(steps: [Step], at: Int, count: Int) -> Bool {
-  results(steps, count)[at] >= 1 << steps[at].width.bits
-}
-
-pub fn first_too_large(steps: [Step], count: Int) -> Int? {
-  List.filled_by(steps.size, at => is_too_large(steps, at, count)).find(true)
+  squeezed_lines(result.stdout.replace(",", ""))
 }
 
 // The lowest count of the sample counter that meets a condition.

@@ -1,6 +1,4 @@
-import ./samples { SmallChain, over, results, steps_of, times }
-
-const any_count = u64.max_value()
+import ./samples { SmallChain, any_count, first_too_large, over, steps_of, times }
 
 expect limit([], any_count) is none
 expect limit([times(1)], any_count) is none
@@ -29,9 +27,7 @@ test "matches a search of every count" (chain: SmallChain) {
   steps = steps_of(chain)
   var expected: Limit? = none
   for count in reverse 1..=1023 {
-    for step, value in reverse results(steps, count) {
-      if value >= 1 << steps[step].width.bits { expected = Limit { count: u64(count), step } }
-    }
+    if first_too_large(steps, count) is some(step) { expected = Limit { count: u64(count), step } }
   }
 
   expect limit(steps, 1023) == expected

@@ -1,7 +1,7 @@
 // Wording that none of the old module's own recipes reaches.
 
 import ./analysis { analyze }
-import ./samples { over, recipe_of, times }
+import ./samples { over, recipe_of, squeezed_lines, times }
 
 test "a loss that the counter never gets to" {
   recipe = recipe_of([times(1001), over(1000), times(10)], 4)
@@ -24,7 +24,7 @@ test "a first loss that comes late" {
 
 test "a recipe that's scaled up to keep its precision is good to its end" {
   recipe = recipe_of([times(1000), over(3), times(7), over(1000)], 32)
-  row = limits_table([(recipe, analyze(recipe))]).lines()[1].words().list().join(" ")
+  row = squeezed_lines(limits_table([(recipe, analyze(recipe))]))[1]
   expect row == "sample 4,294,967,295 136y 36d rollover never - at most 1 ms"
 }
 
@@ -40,7 +40,7 @@ test "a search that gave up isn't reported as finding nothing" {
 test "each time ends at the count before its trouble" {
   recipe = recipe_of([times(6, :uint8), over(5), times(2)], 6)
   found = analyze(recipe)
-  expect limits_table([(recipe, found)]).lines()[1].words().list().join(" ")
+  expect squeezed_lines(limits_table([(recipe, found)]))[1]
     == "sample 2 2s early division 43 42s at most 1 ms"
 
   text = explanation(recipe, found, [:at(43), :nowhere, :nowhere], [])

@@ -2,6 +2,8 @@
 
 import ./recipes { Bits, Positive, Rate, Recipe, Step, Width }
 
+pub const any_count = u64.max_value()
+
 pub fn times(operand: Positive, width: Width = :uint64) -> Step {
   Step { operation: :multiply, operand, width }
 }
@@ -34,6 +36,14 @@ pub fn results(steps: [Step], count: Int) -> List<Int> {
   values
 }
 
+// A plain model of whether each step's result is too large for it, with no wrapping.
+pub fn too_large(steps: [Step], count: Int) -> List<Bool> {
+  values = results(steps, count)
+  List.filled_by(steps.size, at => values[at] >= 1 << steps[at].width.bits)
+}
+
+pub fn first_too_large(steps: [Step], count: Int) -> Int? { too_large(steps, count).find(true) }
+
 // A plain model of how far small steps fall below the exact result, rounded down.
 pub fn short_by(steps: [Step], count: Int) -> Int {
   var product = count, divisor = 1
@@ -51,4 +61,9 @@ pub fn short_by(steps: [Step], count: Int) -> Int {
 pub fn recipe_of(take steps: List<Step>, counter_bits: Bits) -> Recipe {
   rate = Rate { counts: 1, seconds: 1 }
   Recipe { name: "sample", source: "sample counter", unit: "ms", counter_bits, rate, steps }
+}
+
+// A table's rows, with one space between their columns.
+pub fn squeezed_lines(text: Str) -> List<Text> {
+  text.lines().map(line => line.words().list().join(" "))
 }

@@ -1,7 +1,9 @@
 // These tests call the real C code.
 
 import ./recipes { Bits, Positive, Rate, Step }
-import ./samples { SmallChain, SmallOperand, over, recipe_of, results, short_by, steps_of, times }
+import ./samples {
+  SmallChain, SmallOperand, first_too_large, over, recipe_of, short_by, steps_of, times,
+}
 
 // The sample counter gains one count a second.
 fn verdict_for(take steps: List<Step>, bits: Bits, life: Str) -> Verdict {
@@ -50,14 +52,12 @@ test "matches running the counter until the time is up" (
 
   // The first count comes at once, and each of the others a period later.
   while (count - 1) * seconds < Int(life) * counts {
-    values = results(steps, count)
-    wrapped = List.filled_by(steps.size, at => values[at] >= 1 << steps[at].width.bits).find(true)
     if count == 64 {
       expected = "rolls over"
       break
     }
 
-    if wrapped is some(step) {
+    if first_too_large(steps, count) is some(step) {
       expected = "step {step} at {count}"
       break
     }

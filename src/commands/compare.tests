@@ -2,8 +2,8 @@
 
 import server/scenarios { CommandResult, run_command }
 import ../legacy { Legacy }
-import ../main { first_too_large, plain_lines, run_on_sample, with_tool }
-import ../samples { SmallChain, results, short_by, steps_of }
+import ../main { plain_lines, run_on_sample, with_tool }
+import ../samples { SmallChain, first_too_large, results, short_by, steps_of }
 
 test "compare says why an old answer is wrong" with scenarios {
   expected = """

@@ -1,10 +1,8 @@
 // `rescale explain`.
 
 import server/scenarios { CommandResult, run_command }
-import ../main {
-  first_count, first_too_large, is_too_large, plain_lines, run_on_sample, seconds, with_tool,
-}
-import ../samples { SmallChain, steps_of }
+import ../main { first_count, plain_lines, run_on_sample, seconds, with_tool }
+import ../samples { SmallChain, first_too_large, steps_of, too_large }
 
 test "explain shows each step, and both sides of the limit" with scenarios {
   expected = """
@@ -53,7 +51,7 @@ test "explain shows what a search finds for each step" (chain: SmallChain) with 
   with_tool(() => {
     lines = plain_lines(run_on_sample(steps, "explain sample"))
     for at, step in steps {
-      shown: Text = match first_count(count => is_too_large(steps, at, count)) {
+      shown: Text = match first_count(count => too_large(steps, count)[at]) {
         none => "never"
         some(count) if first_too_large(steps, count) == at => "at {count}"
         some(count) => "would at {count} if the steps before it were widened"

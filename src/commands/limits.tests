@@ -1,8 +1,8 @@
 // `rescale limits`.
 
 import server/scenarios { CommandResult, run_command }
-import ../main { first_count, first_too_large, plain_lines, run_on_sample, seconds, with_tool }
-import ../samples { SmallChain, short_by, steps_of }
+import ../main { first_count, plain_lines, run_on_sample, seconds, with_tool }
+import ../samples { SmallChain, first_too_large, short_by, steps_of }
 
 // These figures were checked by a separate search, in Python's unbounded integers.
 test "limits covers every recipe" with scenarios {

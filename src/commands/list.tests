@@ -2,10 +2,11 @@
 
 import server/scenarios { CommandResult, run_command }
 import ../main { with_tool }
+import ../samples { squeezed_lines }
 
 test "list shows the old tables, with their reduced ratios" with scenarios {
   with_tool(() => {
-    lines = run_command("list").stdout.lines().map(line => line.words().list().join(" "))
+    lines = squeezed_lines(run_command("list").stdout)
     expect lines.has("rtc_ms 32,768 Hz watch crystal 125/4096 ms *1000 (u32) /32768 (u32)")
   })
 }
