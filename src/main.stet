@@ -47,7 +47,7 @@ Conversion is cli.Cli { round as "--round", bits as "--bits N" }
 
 type Refusal =
   | unknown_recipe(Text)
-  | bad_line(Int)
+  | not_a_count(input_line: Int)
   | beyond_counter(count: u64, bits: Bits)
   | other_bits(mend: Bits, original: Bits)
   | bad_time(Text)
@@ -57,7 +57,7 @@ Refusal is Shown {
   fn text(self) -> LogLine {
     match self {
       :unknown_recipe(name) => "there's no recipe named {name}, and `rescale list` shows them all"
-      :bad_line(number) => "line {number} isn't a count from 0 to {u64.max_value()}"
+      :not_a_count(number) => "line {number} isn't a count from 0 to {u64.max_value()}"
       :beyond_counter(count, bits) => "this {bits}-bit counter can't hold {count}"
       :other_bits(mend, original) => "--elapsed can't use a mend whose counter has {mend} bits, where the built-in one has {original}. Give the recipe a name of its own"
       :bad_time(text) => "{text} isn't a time like \"49d 17h 2m\": whole numbers of y, d, h, m, s, ms, us or ns, largest first"
@@ -83,7 +83,7 @@ fn each_count<E>(given: [u64], handle: fn(u64) fails E) {
   var line_number = 0
   io.each_stdin_line(line => {
     line_number += 1
-    handle(line.trim().to_u64() else fail Refusal.bad_line(line_number))
+    handle(line.trim().to_u64() else fail Refusal.not_a_count(line_number))
   })
 }
 
