@@ -93,10 +93,9 @@ pub fn Catalog.find(self, name: Str) -> Recipe? {
   @own.get(name) else @built_in.first_where(recipe => recipe.name == name)
 }
 
-// The bits of a recipe's counter, or for a mend those of the built-in recipe's.
-pub fn Catalog.unmended_bits(self, recipe: Recipe) -> Bits {
-  original = @built_in.first_where(other => other.name == recipe.name) else recipe
-  original.counter_bits
+// The built-in recipe that a mend takes the place of. Any other recipe is returned as it is.
+pub fn Catalog.unmended(self, recipe: Recipe) -> Recipe {
+  @built_in.first_where(original => original.name == recipe.name) else recipe
 }
 
 // The built-in recipes, with any mends in their places, and then the file's other recipes.
@@ -124,7 +123,7 @@ pub proof fn no_mend_changes_an_answer(
   claim if known.built_in.first_where(recipe => recipe.name == name) is some(original) {
     known.find(name) is some(found)
       and found.unit == original.unit
-      and known.unmended_bits(found) == original.counter_bits
+      and known.unmended(found) == original
       and scale(count, Ratio.of_steps(found.steps), rounding, bits).value()
         == scale(count, Ratio.of_steps(original.steps), rounding, bits).value()
   }

@@ -1,18 +1,17 @@
-import big { Nat }
 import cli
 import io
 import ./analysis { analyze, step_overflow }
 import ./catalog { Catalog }
 import ./comparison
 import ./confirm { Unconfirmed }
+import ./elapsed { Amounts }
 import ./legacy { Legacy }
 import ./ratios { Ratio, divisors, multipliers }
-import ./recipes { Bits, Recipe, largest }
+import ./recipes { BeyondCounter, Bits, Recipe, largest }
 import ./report
 import ./running_time
 import ./scaling { Rounding, scale }
 import ./service_life
-import ./tally { Tally }
 
 // Converts raw counts exactly, and finds where the old conversions go wrong.
 data Options {
@@ -48,8 +47,6 @@ Conversion is cli.Cli { round as "--round", bits as "--bits N" }
 type Refusal =
   | unknown_recipe(Text)
   | not_a_count(input_line: Int)
-  | beyond_counter(count: u64, bits: Bits)
-  | other_bits(mend: Bits, original: Bits)
   | bad_time(Text)
   | nothing_to_check
 
@@ -58,8 +55,6 @@ Refusal is Shown {
     match self {
       :unknown_recipe(name) => "there's no recipe named {name}, and `rescale list` shows them all"
       :not_a_count(number) => "line {number} isn't a count from 0 to {u64.max_value()}"
-      :beyond_counter(count, bits) => "this {bits}-bit counter can't hold {count}"
-      :other_bits(mend, original) => "--elapsed can't use a mend whose counter has {mend} bits, where the built-in one has {original}. Give the recipe a name of its own"
       :bad_time(text) => "{text} isn't a time like \"49d 17h 2m\": whole numbers of y, d, h, m, s, ms, us or ns, largest first"
       :nothing_to_check => "there are no recipes to check"
     }
@@ -87,42 +82,19 @@ fn each_count<E>(given: [u64], handle: fn(u64) fails E) {
   })
 }
 
-// If a mend has other bits, going by them would change an answer, and going by the built-in ones
-// would get a rollover wrong.
-fn start_tally(known: Catalog, recipe: Recipe) -> Tally {
-  bits = known.unmended_bits(recipe)
-  if bits != recipe.counter_bits { fail Refusal.other_bits(recipe.counter_bits, bits) }
-  Tally(bits)
-}
-
-// With a tally, the counts are readings, and it's their gain so far that's converted.
-fn amount_to_convert(edit tally: Tally?, count: u64) -> Nat {
-  claim if succeeds {
-    match tally {
-      some(running) => result == running.gained and Tally.add(_, count) returned true
-      none => result.value() == count
+// `original` is the recipe before any mend.
+fn convert(recipe: Recipe, original: Recipe, counts: [u64], conversion: Conversion) -> Outcome {
+  // The harm: a rollover that's taken at other bits than the device's, which loses or adds counts,
+  // or at other bits than the original's, which lets a mend change an answer.
+  claim before Amounts.next(amounts, _) {
+    match amounts {
+      :as_given => not conversion.elapsed
+      :since_first(tally) =>
+        conversion.elapsed and tally.counter_bits == recipe.counter_bits == original.counter_bits
     }
   }
 
-  edit running = tally else return Nat.from_u64(count)
-  if not running.add(count) { fail Refusal.beyond_counter(count, running.counter_bits) }
-  running.gained
-}
-
-fn convert(known: Catalog, recipe: Recipe, counts: [u64], conversion: Conversion) -> Outcome {
-  claim before amount_to_convert(tally, _) {
-    match tally {
-      some(running) => conversion.elapsed and running.counter_bits == known.unmended_bits(recipe)
-      none => not conversion.elapsed
-    }
-  }
-
-  // The harm: a rollover that's taken at other bits than the device's, which loses or adds counts.
-  claim before amount_to_convert(tally, _) {
-    if tally is some(running) { running.counter_bits == recipe.counter_bits }
-  }
-
-  claim before scale(count, _, _, _) { last amount_to_convert returned amount and amount == count }
+  claim before scale(count, _, _, _) { last Amounts.next returned amount and amount == count }
   claim before scale(_, ratio, rounding, bits) {
     ratio.numerator.value() * divisors(recipe.steps)
         == multipliers(recipe.steps) * ratio.denominator.value()
@@ -136,10 +108,15 @@ fn convert(known: Catalog, recipe: Recipe, counts: [u64], conversion: Conversion
   }
 
   ratio = Ratio.of_steps(recipe.steps)
-  var tally: Tally? = if conversion.elapsed { start_tally(known, recipe) } else { none }
+  var amounts: Amounts = if conversion.elapsed {
+    elapsed.start(recipe, original)
+  } else {
+    :as_given
+  }
+
   var outcome = Outcome.fine
   io.with_stdout(add => each_count(counts, count => {
-    answer = scale(amount_to_convert(edit tally, count), ratio, conversion.round, conversion.bits)
+    answer = scale(amounts.next(count), ratio, conversion.round, conversion.bits)
     if answer is :overflow(_) { outcome = :trouble }
     add(report.answer_line(answer))
   }))
@@ -154,7 +131,7 @@ fn compare(recipe: Recipe, counts: [u64]) -> Outcome {
   }
 
   if counts.first_where(count => count > largest(recipe.counter_bits)) is some(count) {
-    fail Refusal.beyond_counter(count, recipe.counter_bits)
+    fail BeyondCounter { count, bits: recipe.counter_bits }
   }
 
   comparisons = counts.map(count => comparison.compare(recipe.steps, count))
@@ -194,6 +171,10 @@ fn recipes_to_check(known: Catalog, names: [Text], has_file: Bool) -> List<Recip
 }
 
 fn run(options: Options) -> Outcome {
+  claim before convert(recipe, original, _, _) {
+    last Catalog.read returned known and original == known.unmended(recipe)
+  }
+
   contents: List<u8> = if options.recipe_file is some(file) { io.read(file.path()) } else { [] }
   known = Catalog.read(Legacy.recipes(), contents)
   match options.command {
@@ -204,8 +185,10 @@ fn run(options: Options) -> Outcome {
     }
     :explain(name) => explain(find_recipe(known, name))
     :compare(name, counts) => return compare(find_recipe(known, name), counts)
-    :convert(name, counts, conversion) =>
-      return convert(known, find_recipe(known, name), counts, conversion)
+    :convert(name, counts, conversion) => {
+      recipe = find_recipe(known, name)
+      return convert(recipe, known.unmended(recipe), counts, conversion)
+    }
     :check(time, names) =>
       return check(recipes_to_check(known, names, options.recipe_file is not none), time)
   }

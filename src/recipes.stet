@@ -45,3 +45,10 @@ pub fn largest(bits: Bits) -> u64 {
 
   u64.max_value() >> (64 - bits)
 }
+
+// A count that was given for a counter that's too narrow for it.
+pub data BeyondCounter { count: u64, bits: Bits }
+
+pub BeyondCounter is Shown {
+  fn text(self) -> LogLine { "this {@bits}-bit counter can't hold {@count}" }
+}
