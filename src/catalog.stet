@@ -2,7 +2,7 @@
 
 import big { Nat }
 import ./ratios { Ratio, divisors, multipliers }
-import ./recipe_line
+import ./recipe_file
 import ./recipes { Bits, Recipe }
 import ./scaling { Rounding, scale }
 
@@ -21,7 +21,7 @@ spec fn is_equivalent(one: Recipe, other: Recipe) -> Bool {
 }
 
 pub type Problem =
-  | malformed(recipe_line.Problem)
+  | malformed(recipe_file.Problem)
   | repeated_name(Text)
   | other_unit(mend: Text, original: Text)
   | other_ratio(mend: Ratio, original: Ratio)
@@ -64,7 +64,10 @@ pub fn Catalog.read(take built_in: List<Recipe>, file: [u8]) -> Catalog {
       continue
     }
 
-    recipe = recipe_line.parse(line) catch e { fail BadLine { number, problem: :malformed(e) } }
+    recipe = recipe_file.parse_recipe(line) catch e {
+      fail BadLine { number, problem: :malformed(e) }
+    }
+
     catalog.add(recipe) catch problem { fail BadLine { number, problem } }
   }
 

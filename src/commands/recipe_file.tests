@@ -1,5 +1,5 @@
 // --recipes FILE, which every command takes. The rules for what's in the file are tested more
-// closely in ../recipe_line.tests and ../catalog.tests.
+// closely in ../recipe_file.tests and ../catalog.tests.
 
 import server/scenarios { CommandResult, run_command, write_file }
 import ../legacy { Legacy }

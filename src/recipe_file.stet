@@ -36,7 +36,7 @@ pub Problem is Shown {
   }
 }
 
-pub fn parse(line: [u8]) -> Recipe {
+pub fn parse_recipe(line: [u8]) -> Recipe {
   text = line.utf8() else fail Problem.not_utf8
   for c in text.chars {
     if is_control(c) and c != '\t' { fail Problem.control_character(c) }

@@ -8,39 +8,40 @@ fn with_field(at: Size, field: Str) -> Text {
   fields.join(";")
 }
 
-fn rate_of(field: Str) -> Rate { parse(with_field(4, field)).rate }
+fn rate_of(field: Str) -> Rate { parse_recipe(with_field(4, field)).rate }
 
-fn steps_in(field: Str) -> List<Step> { parse(with_field(5, field)).steps }
+fn steps_in(field: Str) -> List<Step> { parse_recipe(with_field(5, field)).steps }
 
 test "each field is read, without the spaces around it" {
-  expect parse("  Dose_2 ;pump #2, small;\tµL ; 24 ; 1000/60 ; /3 (u8)   *125 (u16)  ") == Recipe {
-    name: "Dose_2",
-    source: "pump #2, small",
-    unit: "µL",
-    counter_bits: 24,
-    rate: Rate { counts: 1000, seconds: 60 },
-    steps: [over(3, :uint8), times(125, :uint16)],
-  }
+  expect parse_recipe("  Dose_2 ;pump #2, small;\tµL ; 24 ; 1000/60 ; /3 (u8)   *125 (u16)  ")
+    == Recipe {
+      name: "Dose_2",
+      source: "pump #2, small",
+      unit: "µL",
+      counter_bits: 24,
+      rate: Rate { counts: 1000, seconds: 60 },
+      steps: [over(3, :uint8), times(125, :uint16)],
+    }
 }
 
 test "a line has six fields, and none is empty" {
-  expect parse("a; tick; ms; 32; 100") fails Problem.field_count(5)
-  expect parse("a; tick; ms; 32; 100; *10 (u32);") fails Problem.field_count(7)
-  expect parse("; tick; ms; 32; 100; *10 (u32)") fails Problem.empty_field(1)
-  expect parse(with_field(each(0..6), each("", "  "))) fails Problem.empty_field(_)
+  expect parse_recipe("a; tick; ms; 32; 100") fails Problem.field_count(5)
+  expect parse_recipe("a; tick; ms; 32; 100; *10 (u32);") fails Problem.field_count(7)
+  expect parse_recipe("; tick; ms; 32; 100; *10 (u32)") fails Problem.empty_field(1)
+  expect parse_recipe(with_field(each(0..6), each("", "  "))) fails Problem.empty_field(_)
 }
 
-expect parse(concat(["a; tick; ", [0xb5], "s; 32; 100; *10 (u32)"])) fails Problem.not_utf8
+expect parse_recipe(concat(["a; tick; ", [0xb5], "s; 32; 100; *10 (u32)"])) fails Problem.not_utf8
 
 test "a name is ASCII letters, digits and underscores" {
-  expect parse(with_field(0, each("a b", "a-b", "é", "a.b"))) fails Problem.bad_name
+  expect parse_recipe(with_field(0, each("a b", "a-b", "é", "a.b"))) fails Problem.bad_name
 }
 
 test "bits are 1 to 64" {
-  expect parse(with_field(3, "1")).counter_bits == 1
-  expect parse(with_field(3, "64")).counter_bits == 64
+  expect parse_recipe(with_field(3, "1")).counter_bits == 1
+  expect parse_recipe(with_field(3, "64")).counter_bits == 64
   bits = each("0", "65", "+8", "-8", "31.5", "4294967328", "18446744073709551648")
-  expect parse(with_field(3, bits)) fails Problem.bad_bits
+  expect parse_recipe(with_field(3, bits)) fails Problem.bad_bits
 }
 
 test "a rate is taken exactly" {
@@ -114,12 +115,12 @@ type SomeSteps = List<Step> where 1 <= it.size <= 32
 
 test "any recipe is read back as it was written" (bits: Bits, rate: Rate, steps: SomeSteps) {
   line = "a; tick; ms; {bits}; {rate.counts}/{rate.seconds}; {recipes.chain_text(steps)}"
-  expect parse(line)
+  expect parse_recipe(line)
     == Recipe { name: "a", source: "tick", unit: "ms", counter_bits: bits, rate, steps }
 }
 
 test "any field is read or refused, with no panic" (at: u8, field: Text) {
-  _ = parse(with_field(at % 6, field)) catch _ {}
+  _ = parse_recipe(with_field(at % 6, field)) catch _ {}
 }
 
 // Unicode's control characters are all below U+00A0.
@@ -128,9 +129,11 @@ test "no control character but tab is accepted, anywhere inside a line" {
   for code in u32(0)..=0xff {
     inserted = "{Char.of(code) else panic("not a character")}"
     if inserted.has_controls() and inserted != "\t" {
-      for at in 1..line.size { expect parse(line[..at] + inserted + line[at..]) fails _ }
+      for at in 1..line.size {
+        expect parse_recipe(line[..at] + inserted + line[at..]) fails _
+      }
     } else if inserted != ";" {
-      expect parse(with_field(2, "m{inserted}s")).unit == "m{inserted}s"
+      expect parse_recipe(with_field(2, "m{inserted}s")).unit == "m{inserted}s"
     }
   }
 }
