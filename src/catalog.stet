@@ -45,29 +45,18 @@ pub BadLine is Shown {
   fn text(self) -> LogLine { "line {@number} of the recipe file: {@problem}" }
 }
 
-// Fails at the first bad line. Lines are split as bytes, so that a comment needn't be UTF-8.
+// Fails at the first bad line.
 pub fn Catalog.read(take built_in: List<Recipe>, file: [u8]) -> Catalog {
   claim if succeeds { result.built_in == built_in }
 
   var catalog = Catalog { built_in, own: Map() }, number = 0
-  contents = file.strip_prefix("\u{feff}") else file
-  for untrimmed in contents.split('\n') {
+  for line in recipe_file.lines(file) {
     number += 1
-    line = untrimmed.trim()
-    if line.is_empty() { continue }
-    if line.starts_with("#") {
-      // An editor may show what follows a CR as another line, which could be a recipe.
-      if line.has('\r') {
-        fail BadLine { number, problem: :malformed(:control_character('\r')) }
-      }
-
-      continue
-    }
-
-    recipe = recipe_file.parse_recipe(line) catch e {
+    parsed = recipe_file.parse_line(line) catch e {
       fail BadLine { number, problem: :malformed(e) }
     }
 
+    recipe = take parsed else continue
     catalog.add(recipe) catch problem { fail BadLine { number, problem } }
   }
 

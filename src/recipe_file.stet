@@ -1,8 +1,9 @@
-// Reads one line of a recipe file, such as "bios_ms; BIOS tick; ms; 32; 18.2; *55 (u32)".
+// The syntax of a recipe file. Each line is blank, a comment, or a recipe such as
+// "bios_ms; BIOS tick; ms; 32; 18.2; *55 (u32)".
 
 import ./recipes { Bits, Operation, Positive, Rate, Recipe, Step, Width }
 
-// These limits come from the ticket.
+// These limits are part of the format, which README.md gives under "Your own recipes".
 const max_steps = 32
 const max_decimal_digits = 19
 
@@ -36,12 +37,34 @@ pub Problem is Shown {
   }
 }
 
-pub fn parse_recipe(line: [u8]) -> Recipe {
-  text = line.utf8() else fail Problem.not_utf8
+// Lines are split as bytes, so that a comment needn't be UTF-8. Only an LF ends one.
+pub fn lines(file: [u8]) -> ByteParts { (file.strip_prefix("\u{feff}") else file).split('\n') }
+
+// Returns none for a blank line or a comment.
+pub fn parse_line(untrimmed: [u8]) -> Recipe? {
+  line = untrimmed.trim()
+  if line.is_empty() { return none }
+  if not line.starts_with("#") { return parse_recipe(line) }
+  check_controls_in_comment(line)
+  none
+}
+
+// An editor may show what follows a CR as another line, which could be a recipe.
+fn check_controls_in_comment(comment: [u8]) {
+  if comment.has('\r') { fail Problem.control_character('\r') }
+}
+
+fn check_controls_in_recipe(text: Str) {
   for c in text.chars {
     if is_control(c) and c != '\t' { fail Problem.control_character(c) }
   }
+}
 
+fn is_control(c: Char) -> Bool { c is '\u{0}'..='\u{1f}' | '\u{7f}'..='\u{9f}' }
+
+fn parse_recipe(line: [u8]) -> Recipe {
+  text = line.utf8() else fail Problem.not_utf8
+  check_controls_in_recipe(text)
   fields = text.split(';').map(field => field.trim())
   [name, source, unit, bits, rate, steps] = fields else fail Problem.field_count(fields.size)
   if fields.find_where(field => field.is_empty()) is some(at) { fail Problem.empty_field(at + 1) }
@@ -56,8 +79,6 @@ pub fn parse_recipe(line: [u8]) -> Recipe {
     steps: parse_steps(steps),
   }
 }
-
-fn is_control(c: Char) -> Bool { c is '\u{0}'..='\u{1f}' | '\u{7f}'..='\u{9f}' }
 
 // Whether the text is just digits, and they spell this number.
 spec fn spells(text: [u8], number: Int) -> Bool {

@@ -1,3 +1,4 @@
+import ./catalog { BadLine, catalog_of, line_for, names }
 import ./samples { over, times }
 
 const most = u64.max_value()
@@ -136,4 +137,64 @@ test "no control character but tab is accepted, anywhere inside a line" {
       expect parse_recipe(with_field(2, "m{inserted}s")).unit == "m{inserted}s"
     }
   }
+}
+
+// The tests below are of whole files, which they read through a catalog.
+
+test "a byte order mark, and a comment in another encoding, are ignored" {
+  file = concat(["\u{feff}{line_for("a")}\n# ", [0xb5], "s\n"])
+  expect catalog_of(file).find("a") is not none
+}
+
+test "a CR is ignored at a line's ends, and refused inside it" {
+  line: Text = each(line_for("a"), "# a comment")
+  expect catalog_of("\r \r{line}\r \r\n").all() == catalog_of(line).all()
+  expect catalog_of("\n{line.replace(" ", "\r")}") fails BadLine {
+    number: 2,
+    problem: :malformed(:control_character('\r')),
+  }
+}
+
+test "a comment runs to the next LF, past whatever else an editor may end a line at" {
+  file = "# ours{each("\u{c}", "\u{85}", "\u{2028}")}{line_for("a")}\n{line_for("b")}"
+  expect names(catalog_of(file).own_recipes()) == ["b"]
+}
+
+test "a file in UTF-16 is refused for that, and not for its CRs" {
+  file = concat([[0xff, 0xfe], "#\0\r\0\n\0"])
+  expect catalog_of(file) fails BadLine { number: 1, problem: :malformed(:not_utf8) }
+}
+
+type LineKind = recipe | comment | blank
+type Lines = List<(LineKind, LineEnd)> where it.size <= 6
+
+table LineEnd | bytes: Str {
+  lf          | "\n"
+  cr_lf       | "\r\n"
+  cr          | "\r"
+  cr_cr_lf    | "\r\r\n"
+  lf_cr       | "\n\r"
+}
+
+test "however its lines end, every recipe is read or the file is refused" (lines: Lines) {
+  var file = "", written = List<Text>()
+  for at, (kind, end) in lines {
+    match kind {
+      :recipe => {
+        written.push("r{at}")
+        file.add(line_for("r{at}"))
+      }
+      :comment => file.add("# ours")
+      :blank => file.add(" ")
+    }
+
+    file.add(end.bytes)
+  }
+
+  catalog = catalog_of(file) catch _ {
+    expect lines.any(((_, end)) => end is :cr)
+    return
+  }
+
+  expect names(catalog.own_recipes()) == written
 }

@@ -1,4 +1,5 @@
-// A recipe, as the old C module's tables give it.
+// A recipe: a counter, and the chain of steps that converts its counts. Recipes come from the old C
+// module's tables, and from a recipe file.
 
 pub type Bits = Int where 1 <= it <= 64
 pub type Positive = u64 where it > 0
