@@ -15,28 +15,32 @@ import ./running_time { RunningTime, allows_no_more, time_to }
 // What happens at the count after the last good one.
 pub type Trouble = early_division | overflow | rollover | unknown
 
+// A recipe's limit, and the running time to the count before it.
+pub data FirstOverflow { limit: Limit, after: RunningTime }
+
 // Only `analyze` hands one of these out, so a limit can't be reported without being confirmed.
 pub type Analysis {
-  pub readonly limit: Limit?,
+  pub readonly first_overflow: FirstOverflow?,
   pub readonly loss_bound: Nat,
   pub readonly first_loss: FirstLoss,  // among the counts below the limit
   pub readonly last_good: u64,
   pub readonly trouble: Trouble,
   pub readonly time_to_trouble: RunningTime,
-  pub readonly time_to_limit: RunningTime?,
   pub readonly time_to_rollover: RunningTime,
 }
+
+pub fn Analysis.limit(self) -> Limit? { @first_overflow?.limit }
 
 pub fn analyze(recipe: Recipe) -> Analysis {
   claim if succeeds { result == work_out(recipe) and confirm.limit returned _ }
   claim if succeeds {
-    is_confirmed(recipe.steps, result.limit, largest(recipe.counter_bits))
+    is_confirmed(recipe.steps, result.limit(), largest(recipe.counter_bits))
   }
 
   claim if fails { not is_as_described() }
 
   analysis = work_out(recipe)
-  confirm.limit(recipe.steps, analysis.limit, largest(recipe.counter_bits))
+  confirm.limit(recipe.steps, analysis.limit(), largest(recipe.counter_bits))
   analysis
 }
 
@@ -118,16 +122,16 @@ pub proof fn step_wraps_as_shown(recipe: Recipe, at: Size, count: u64) {
 // The recipe's limit is shown beside the step that it names, and no step shows a lower count.
 pub proof fn steps_agree_with_the_limit(recipe: Recipe, at: Size) {
   require at < recipe.steps.size
-  claim if work_out(recipe).limit is some(limit) and limit.step == at {
+  claim if work_out(recipe).limit() is some(limit) and limit.step == at {
     work_out_step(recipe, at) == :at(limit.count)
   }
 
   claim if work_out_step(recipe, at) is :at(first) | :hidden(first) {
-    work_out(recipe).limit is some(limit) and limit.count <= first
+    work_out(recipe).limit() is some(limit) and limit.count <= first
   }
 
   if work_out(recipe) returns found and work_out_step(recipe, at) returns shown {
-    if found.limit is some(limit) and limit.step == at {
+    if found.limit() is some(limit) and limit.step == at {
       prove overflows_none(recipe.steps, limit.count - 1)
     }
 
@@ -148,7 +152,7 @@ pub spec fn exact_answer(recipe: Recipe, count: u64) -> Int {
 }
 
 fn work_out(recipe: Recipe) -> Analysis {
-  claim if result.limit is some(found) {
+  claim if result.limit() is some(found) {
     found.count < 1 << recipe.counter_bits
       and overflows_first(recipe.steps, found.step, found.count)
   }
@@ -156,7 +160,7 @@ fn work_out(recipe: Recipe) -> Analysis {
   claim every count: u64 {
     if count < 1 << recipe.counter_bits {
       overflows_none(recipe.steps, count)
-        == not (result.limit is some(found) and count >= found.count)
+        == not (result.limit() is some(found) and count >= found.count)
     }
   }
 
@@ -183,7 +187,7 @@ fn work_out(recipe: Recipe) -> Analysis {
   // With nothing to lose, the answers are good as far as the limit or the rollover.
   claim if result.loss_bound.is_zero() {
     result.last_good + 1
-      == if result.limit is some(found) { Int(found.count) } else { 1 << recipe.counter_bits }
+      == if result.limit() is some(found) { Int(found.count) } else { 1 << recipe.counter_bits }
   }
 
   // Giving up at once, or on a simple ratio, would meet the other claims.
@@ -211,10 +215,8 @@ fn work_out(recipe: Recipe) -> Analysis {
 
   claim result.time_to_trouble.is_time_to(result.last_good, recipe.rate)
   claim result.time_to_rollover.is_time_to((1 << recipe.counter_bits) - 1, recipe.rate)
-  claim match result.limit {
-    some(found) =>
-      result.time_to_limit is some(time) and time.is_time_to(found.count - 1, recipe.rate)
-    none => result.time_to_limit is none
+  claim if result.first_overflow is some(first) {
+    first.after.is_time_to(first.limit.count - 1, recipe.rate)
   }
 
   last_count = largest(recipe.counter_bits)
@@ -237,13 +239,15 @@ fn work_out(recipe: Recipe) -> Analysis {
 
   last_good = found_loss.last_good(last_unwrapped)
   Analysis {
-    limit,
+    first_overflow: limit.map(found => FirstOverflow {
+      limit: found,
+      after: time_to(last_unwrapped, recipe.rate),
+    }),
     loss_bound: loss.bound(recipe.steps),
     first_loss: found_loss,
     last_good,
     trouble,
     time_to_trouble: time_to(last_good, recipe.rate),
-    time_to_limit: if limit is none { none } else { time_to(last_unwrapped, recipe.rate) },
     time_to_rollover: time_to(last_count, recipe.rate),
   }
 }
@@ -255,7 +259,8 @@ pub proof fn no_trouble_comes_early(recipe: Recipe, count: Int) {
     count < 1 << recipe.counter_bits
   }
 
-  claim if work_out(recipe).time_to_limit is some(time) and time.allows(count, recipe.rate) {
+  claim if work_out(recipe).first_overflow is some(first)
+      and first.after.allows(count, recipe.rate) {
     count < 1 << recipe.counter_bits and overflows_none(recipe.steps, u64(count))
   }
 
@@ -268,8 +273,8 @@ pub proof fn no_trouble_comes_early(recipe: Recipe, count: Int) {
     allows_no_more(found.time_to_trouble, found.last_good, count, recipe.rate)
 
     // The prover finds this one by itself, but it's the same reason as for the other two.
-    if found.limit is some(limit) and found.time_to_limit is some(time) {
-      allows_no_more(time, limit.count - 1, count, recipe.rate)
+    if found.first_overflow is some(first) {
+      allows_no_more(first.after, first.limit.count - 1, count, recipe.rate)
     }
   }
 }

@@ -142,7 +142,7 @@ fn compare(recipe: Recipe, counts: [u64]) -> Outcome {
 fn explain(recipe: Recipe) {
   found = analyze(recipe)
   overflows = List.filled_by(recipe.steps.size, at => step_overflow(recipe, at))
-  counts: List<u64> = match found.limit {
+  counts: List<u64> = match found.limit() {
     some(limit) => [limit.count - 1, limit.count]
     none => [largest(recipe.counter_bits)]
   }

@@ -37,13 +37,18 @@ pub fn limits_table(analyses: [(Recipe, Analysis)]) -> Text {
     ["recipe", "good up to", "for", "then", "overflows at", "after", "division loses"],
   ]
   for (recipe, analysis) in analyses {
+    (overflows_at, after): (Text, Text) = match analysis.first_overflow {
+      some(first) => (grouped(first.limit.count), "{first.after}")
+      none => ("never", "-")
+    }
+
     rows.push([
       recipe.name,
       grouped(analysis.last_good),
       "{analysis.time_to_trouble}",
       trouble_name(analysis.trouble),
-      if analysis.limit is some(found) { grouped(found.count) } else { "never" },
-      if analysis.time_to_limit is some(time) { "{time}" } else { "-" },
+      overflows_at,
+      after,
       loss_text(recipe, analysis.loss_bound),
     ])
   }
@@ -96,9 +101,10 @@ fn step_table(recipe: Recipe, overflows: [StepOverflow]) -> Text {
 }
 
 fn limit_sentence(analysis: Analysis) -> Text {
-  limit = analysis.limit else return "No count overflows. The C code confirms it at the last:"
-  time = analysis.time_to_limit else panic("a limit has a time")
-  "The limit is {grouped(limit.count)}, after {time}. The C code confirms both sides:"
+  match analysis.first_overflow {
+    some(first) => "The limit is {grouped(first.limit.count)}, after {first.after}. The C code confirms both sides:"
+    none => "No count overflows. The C code confirms it at the last:"
+  }
 }
 
 fn loss_sentences(recipe: Recipe, analysis: Analysis) -> Text {

@@ -1,7 +1,7 @@
 // Whether a recipe lasts for as long as its product must.
 
 import big { Nat }
-import ./analysis { analyze, exact_answer, is_good }
+import ./analysis { FirstOverflow, analyze, exact_answer, is_good }
 import ./chains { old_answer, overflows_first, overflows_none }
 import ./confirm { is_as_described }
 import ./overflow { Limit }
@@ -68,8 +68,7 @@ pub fn check(recipe: Recipe, life: Nat) -> Verdict {
   claim if fails { not is_as_described() }
 
   found = analyze(recipe)
-  if found.limit is some(limit) {
-    after = found.time_to_limit else never
+  if found.first_overflow is some(FirstOverflow { limit, after }) {
     if not is_within(life, limit.count - 1, recipe.rate) { return :overflows(after, limit) }
   } else if not is_within(life, largest(recipe.counter_bits), recipe.rate) {
     return :rolls_over(found.time_to_rollover)
