@@ -45,42 +45,41 @@ for recipe in $(cut -d'"' -f2 rows); do
   cmp -s expected out || stop "these aren't the old module's answers: $(grep "\"$recipe\"" rows)"
 done
 
-# No number in a recipe may lose a fraction unseen. A whole number is fine however it's written.
-expect_refused() {
-  if row fraction "$@" | build_with_rows; then stop "a fraction was accepted: $(cat rows)"; fi
-  grep -q conversion build_log || stop "the build failed for another reason: $(cat build_log)"
-}
-
-expect_refused 32 '18.2, 1' 'MUL(55, U32)'
-expect_refused 31.5 '100, 1' 'MUL(10, U32)'
-expect_refused 32 '1, 2.5' 'MUL(10, U32)'
-expect_refused 32 '100, 1' 'MUL(4.73, U32)'
-expect_refused 32 '100, 1' 'DIV(14318180 / 12.0, U32)'
-row whole 32 '2.4e9, 1' 'MUL(1e9, U64)' | build_with_rows || stop "$(cat build_log)"
-[ "$(./rescale convert whole 3)" = 3000000000 ]
-
-# Nor may it become another number. The build has to fail, and show the line.
-expect_line_refused() {
+# The build has to fail, show the row, and print the word that's given as the reason.
+expect_failed_build() {
+  reason=$1
+  shift
   if row slip "$@" | build_with_rows; then stop "a number that changes was accepted: $(cat rows)"; fi
-  grep -qFf rows build_log || stop "the build didn't show the line: $(cat rows build_log)"
+  grep -qFf rows build_log || stop "the build didn't show the row: $(cat rows build_log)"
+  grep -q "$reason" build_log || stop "the build failed for another reason: $(cat build_log)"
 }
 
-expect_line_refused 48 '4300*1000*1000, 1' 'MUL(10, U64)'
-expect_line_refused 32 '100, 1' 'MUL(1000000*1000000, U64)'
-expect_line_refused 32 '100, 1' 'MUL(18446744073709551626, U32)'
-expect_line_refused 32 '100, 1' 'MUL(-10, U32)'
-
-# Each way that README.md says is caught, in each place where a row has a number.
+# No number may become another one unseen. This tries each way that README.md says is caught, in each
+# place where a row has a number. The error for a lost fraction names a conversion, and the others vary.
 for slip in 4.73 1e20 -1e3 -1 -4294967296 '2000000000+2000000000' '65536*65537' '4300000000*4300000000' \
   '1<<31' '5<<30' '1<<40' '1u<<32' 18446744073709551616 18446744073709551648u 0x10000000000000020; do
-  expect_line_refused "$slip" '100, 1' 'MUL(10, U32)'
-  expect_line_refused 32 "$slip, 1" 'MUL(10, U32)'
-  expect_line_refused 32 "100, $slip" 'MUL(10, U32)'
-  expect_line_refused 32 '100, 1' "MUL($slip, U32)"
-  expect_line_refused 32 '100, 1' "DIV($slip, U32)"
+  case $slip in *.*) word=conversion ;; *) word=error ;; esac
+  expect_failed_build $word "$slip" '100, 1' 'MUL(10, U32)'
+  expect_failed_build $word 32 "$slip, 1" 'MUL(10, U32)'
+  expect_failed_build $word 32 "100, $slip" 'MUL(10, U32)'
+  expect_failed_build $word 32 '100, 1' "MUL($slip, U32)"
+  expect_failed_build $word 32 '100, 1' "DIV($slip, U32)"
 done
 
-expect_line_refused 4294967328 '100, 1' 'MUL(10, U32)'
+# These are README.md's own examples and others like them, each where someone might write it.
+expect_failed_build conversion 31.5 '100, 1' 'MUL(10, U32)'
+expect_failed_build conversion 32 '18.2, 1' 'MUL(55, U32)'
+expect_failed_build conversion 32 '1, 2.5' 'MUL(10, U32)'
+expect_failed_build conversion 32 '100, 1' 'DIV(14318180 / 12.0, U32)'
+expect_failed_build error 4294967328 '100, 1' 'MUL(10, U32)'
+expect_failed_build error 48 '4300*1000*1000, 1' 'MUL(10, U64)'
+expect_failed_build error 32 '100, 1' 'MUL(1000000*1000000, U64)'
+expect_failed_build error 32 '100, 1' 'MUL(18446744073709551626, U32)'
+expect_failed_build error 32 '100, 1' 'MUL(-10, U32)'
+
+# A whole number is fine however it's written.
+row whole 32 '2.4e9, 1' 'MUL(1e9, U64)' | build_with_rows || stop "$(cat build_log)"
+[ "$(./rescale convert whole 3)" = 3000000000 ]
 
 # Numbers that are written as README.md says arrive whole: the answers are those from a recipe file.
 {
