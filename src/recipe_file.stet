@@ -3,7 +3,7 @@
 
 import ./recipes { Bits, Operation, Positive, Rate, Recipe, Step, Width }
 
-// These limits are part of the format, which README.md gives under "Your own recipes".
+// These limits are part of the format, which README.md gives under "The recipe file".
 const max_steps = 32
 const max_decimal_digits = 19
 
