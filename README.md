@@ -174,7 +174,8 @@ that begin with # and spaces around fields are ignored.
 - A comment runs to the next LF, even past a form feed, U+0085 or U+2028. So a recipe after one of those
   isn't read, though an editor may show it on a line of its own.
 - The last line needs no line end, so a file that's cut short, as after a step, may go unnoticed.
-- One bad line refuses the whole file. The message gives the first one's number, and what's wrong.
+- One bad line refuses the whole file, whatever the command. The message gives the first one's number, and
+  what's wrong.
 
 ## Building a recipe in
 Add it to the tables in legacy/convert.c, and build again. A rate there is two whole numbers: so many
