@@ -49,15 +49,11 @@ pub BadLine is Shown {
 pub fn Catalog.read(take built_in: List<Recipe>, file: [u8]) -> Catalog {
   claim if succeeds { result.built_in == built_in }
 
-  var catalog = Catalog { built_in, own: Map() }, number = 0
-  for line in recipe_file.lines(file) {
-    number += 1
-    parsed = recipe_file.parse_line(line) catch e {
-      fail BadLine { number, problem: :malformed(e) }
-    }
-
-    recipe = take parsed else continue
+  var catalog = Catalog { built_in, own: Map() }
+  recipe_file.each_recipe(file, (number, recipe) => {
     catalog.add(recipe) catch problem { fail BadLine { number, problem } }
+  }) catch recipe_file.Malformed(line) {
+    fail BadLine { number: line.number, problem: :malformed(line.problem) }
   }
 
   catalog

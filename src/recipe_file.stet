@@ -37,16 +37,24 @@ pub Problem is Shown {
   }
 }
 
-// Lines are split as bytes, so that a comment needn't be UTF-8. Only an LF ends one.
-pub fn lines(file: [u8]) -> ByteParts { (file.strip_prefix("\u{feff}") else file).split('\n') }
+pub data Malformed { number: Int, problem: Problem }
 
-// Returns none for a blank line or a comment.
-pub fn parse_line(untrimmed: [u8]) -> Recipe? {
-  line = untrimmed.trim()
-  if line.is_empty() { return none }
-  if not line.starts_with("#") { return parse_recipe(line) }
-  check_controls_in_comment(line)
-  none
+// Passes on each recipe with its line's number, as far as the first malformed line. Lines are split
+// as bytes, so that a comment needn't be UTF-8.
+pub fn each_recipe<E>(file: [u8], handle: fn(Int, take Recipe) fails E) {
+  var number = 0
+  contents = file.strip_prefix("\u{feff}") else file
+  for untrimmed in contents.split('\n') {
+    number += 1
+    line = untrimmed.trim()
+    if line.is_empty() { continue }
+    if line.starts_with("#") {
+      check_controls_in_comment(line) catch problem { fail Malformed { number, problem } }
+    } else {
+      recipe = parse_recipe(line) catch problem { fail Malformed { number, problem } }
+      handle(number, recipe)
+    }
+  }
 }
 
 // An editor may show what follows a CR as another line, which could be a recipe.
